@@ -1,0 +1,114 @@
+// Points, directions and outlines on a flat map, where x grows to the east and y to the north.
+// Everything that decides a turn is exact, so no rounding can swap left and right.
+
+// Wide enough for any city's grid in feet, and narrow enough that products fit in an Int.
+pub const max_coordinate = 100_000_000
+
+pub type Coordinate = Int where -max_coordinate <= it <= max_coordinate
+pub type Offset = Int where -2 * max_coordinate <= it <= 2 * max_coordinate
+
+pub data Point { x: Coordinate, y: Coordinate }
+pub data Vector { x: Offset, y: Offset }
+
+pub Point is Shown {
+  fn text(self) -> Text { "{@x},{@y}" }
+}
+
+pub fn Point.to(self, other: Point) -> Vector { Vector { x: other.x - @x, y: other.y - @y } }
+
+pub fn Vector.reversed(self) -> Vector { Vector { x: -@x, y: -@y } }
+
+pub fn Vector.length(self) -> F64 { F64(dot(self, self)).sqrt() }
+
+fn dot(a: Vector, b: Vector) -> Int { a.x * b.x + a.y * b.y }
+
+// This is positive if b is counterclockwise from a.
+fn cross(a: Vector, b: Vector) -> Int { a.x * b.y - a.y * b.x }
+
+pub fn is_same_direction(a: Vector, b: Vector) -> Bool { cross(a, b) == 0 and dot(a, b) > 0 }
+
+pub table Side | words: Str {
+  left         | "left"
+  right        | "right"
+  ahead        | "straight ahead"
+  behind       | "back"
+}
+
+// Returns where `way` lies for a walker with this heading. A way that's within about 27 degrees of
+// the walker's line is ahead or behind, so a slight kink in a street isn't a turn.
+pub fn side_of(heading: Vector, way: Vector) -> Side {
+  forward = dot(heading, way)
+  leftward = cross(heading, way)
+  if 2 * leftward.abs() <= forward.abs() {
+    return if forward > 0 { :ahead } else { :behind }
+  }
+
+  if leftward > 0 { :left } else { :right }
+}
+
+// For someone who walks north, left is to the west and right is to the east.
+pub proof fn left_of_north_is_west(heading: Vector, way: Vector) {
+  require heading.x == 0 and heading.y > 0
+
+  claim (side_of(heading, way) == :left) == (-2 * way.x > way.y.abs())
+  claim (side_of(heading, way) == :right) == (2 * way.x > way.y.abs())
+}
+
+// Whatever the heading, a quarter turn counterclockwise is left, and one clockwise is right.
+pub proof fn quarter_turns_are_left_and_right(heading: Vector) {
+  require heading.x != 0 or heading.y != 0
+
+  claim side_of(heading, Vector { x: -heading.y, y: heading.x }) == :left
+  claim side_of(heading, Vector { x: heading.y, y: -heading.x }) == :right
+}
+
+// What's on the left going one way is on the right coming back.
+pub proof fn turning_around_swaps_sides(heading: Vector, way: Vector) {
+  claim (side_of(heading, way) == :left) == (side_of(heading.reversed(), way) == :right)
+}
+
+pub table Compass | x: Offset | y: Offset | arrow: Str {
+  north           | 0         | 1         | "↑"
+  east            | 1         | 0         | "→"
+  south           | 0         | -1        | "↓"
+  west            | -1        | 0         | "←"
+  northeast       | 1         | 1         | "↗"
+  southeast       | 1         | -1        | "↘"
+  southwest       | -1        | -1        | "↙"
+  northwest       | -1        | 1         | "↖"
+}
+
+pub fn Compass.vector(self) -> Vector { Vector { x: @x, y: @y } }
+
+// Returns the angle between this point of the compass and `way`, in radians.
+pub fn Compass.angle_to(self, way: Vector) -> F64 {
+  F64(cross(@vector(), way).abs()).atan2(F64(dot(@vector(), way)))
+}
+
+// Returns whether `way` is within 45 degrees of this point of the compass.
+pub fn Compass.describes(self, way: Vector) -> Bool {
+  cross(@vector(), way).abs() <= dot(@vector(), way)
+}
+
+pub fn Compass.nearest(way: Vector) -> Compass {
+  Compass.all.min_by(compass => compass.angle_to(way)) else panic("the compass has points")
+}
+
+// Returns whether the spot halfway between a and b is inside the outline or on its edge.
+pub fn encloses_midpoint(outline: [Point], a: Point, b: Point) -> Bool {
+  var is_inside = false
+  for index, corner in outline {
+    next = outline[(index + 1) % outline.size]
+
+    // These are the edge's ends as seen from the midpoint, doubled so that they're whole numbers.
+    (x1, y1) = (2 * corner.x - a.x - b.x, 2 * corner.y - a.y - b.y)
+    (x2, y2) = (2 * next.x - a.x - b.x, 2 * next.y - a.y - b.y)
+    turn = x1 * y2 - y1 * x2
+    if turn == 0 and x1 * x2 + y1 * y2 <= 0 { return true }
+
+    // A ray to the east crosses the outline an odd number of times only from inside.
+    if (y1 > 0) != (y2 > 0) and (turn > 0) == (y2 > y1) { is_inside = not is_inside }
+  }
+
+  is_inside
+}
