@@ -1,0 +1,165 @@
+// The street network: corners, the blocks between them, and the teams' areas.
+import ./geometry { Compass, Point, Vector }
+import ./words
+
+pub type StreetId = index of City.streets
+pub type CornerId = index of City.corners
+pub type BlockId = index of City.blocks
+
+pub table Unit | symbol: Str {
+  meters       | "m"
+  feet         | "ft"
+}
+
+pub data Street { name: Text, corners: List<CornerId> = [] }
+
+// One block, walked in one direction. A block may bend, so the walker's heading as they leave its
+// first corner can differ from the one that they arrive with.
+pub data Step {
+  block: BlockId,
+  street: StreetId,
+  from: CornerId,
+  to: CornerId,
+  leaving: Vector,
+  arriving: Vector,
+}
+
+pub fn Step.reversed(self) -> Step {
+  Step {
+    ..self,
+    from: @to,
+    to: @from,
+    leaving: @arriving.reversed(),
+    arriving: @leaving.reversed(),
+  }
+}
+
+// A place where streets meet, or where one ends or forks.
+pub data Corner { point: Point, exits: List<Step> = [] }
+
+pub data Block { street: StreetId, from: CornerId, to: CornerId, points: List<Point>, length: Int }
+
+pub data Area { name: Text, blocks: List<BlockId> }
+
+pub type City {
+  pub unit: Unit = :meters,
+  pub readonly streets: List<Street> = [],
+  pub readonly corners: List<Corner> = [],
+  pub readonly blocks: List<Block> = [],
+  pub readonly areas: List<Area> = [],
+  streets_by_key: Map<Text, StreetId> = Map(),
+  corners_by_point: Map<Point, CornerId> = Map(),
+  areas_by_key: Map<Text, Size> = Map(),
+}
+
+pub fn City.new() -> City { City {} }
+
+// Finds a street by the `words.key` of its name.
+pub fn City.find_street(self, key: Str) -> StreetId? { @streets_by_key.get(key) }
+
+pub fn City.find_area(self, name: Str) -> read Area? {
+  @areas[try @areas_by_key.get(words.key(name))]
+}
+
+pub fn City.street_name(self, street: StreetId) -> Str { @streets[street].name }
+
+pub fn City.exits_on(self, corner: CornerId, street: StreetId) -> List<Step> {
+  @corners[corner].exits.filter(exit => exit.street == street)
+}
+
+pub fn City.exit_count(self, corner: CornerId, street: StreetId) -> Int {
+  @corners[corner].exits.count(exit => exit.street == street)
+}
+
+// Returns the other streets that `street` meets at this corner.
+pub fn City.cross_streets(self, corner: CornerId, street: StreetId) -> List<StreetId> {
+  var found = List<StreetId>()
+  for exit in @corners[corner].exits {
+    if exit.street != street { found.push_unique(exit.street) }
+  }
+
+  found
+}
+
+pub fn City.meeting_corners(self, first: StreetId, second: StreetId) -> List<CornerId> {
+  @streets[first].corners.filter(corner => first != second and @exit_count(corner, second) > 0)
+}
+
+pub fn City.distance_text(self, length: Int) -> Text { "{length.with_commas()} {@unit.symbol}" }
+
+// Names a block as a person would, such as "Alder from First to Second".
+pub fn City.block_name(self, id: BlockId) -> Text {
+  block = @blocks[id]
+  from = @corner_name(block.from, block.street, block.to)
+  to = @corner_name(block.to, block.street, block.from)
+  "{@street_name(block.street)} from {from} to {to}"
+}
+
+// Names a corner for someone who walks to it along `street` from `origin`.
+fn City.corner_name(self, corner: CornerId, street: StreetId, origin: CornerId) -> Text {
+  if @cross_streets(corner, street).first() is some(other) { return @street_name(other) }
+  if @exit_count(corner, street) > 1 { return "its fork" }
+  "its {Compass.nearest(@corners[origin].point.to(@corners[corner].point)).name} end"
+}
+
+// Returns the street that has this name, and adds it if it's new.
+pub fn City.add_street(edit self, name: Str) -> StreetId {
+  key = words.key(name)
+  if @find_street(key) is some(street) { return street }
+  @streets.push(Street { name })
+  added = StreetId.at(@streets, @streets.size - 1)
+  @streets_by_key[key] = added
+  added
+}
+
+fn City.add_corner(edit self, point: Point) -> CornerId {
+  if @corners_by_point.get(point) is some(corner) { return corner }
+  @corners.push(Corner { point })
+  added = CornerId.at(@corners, @corners.size - 1)
+  @corners_by_point[point] = added
+  added
+}
+
+// The first and last points are the block's corners, and any others are bends.
+pub fn City.add_block(edit self, street: StreetId, points: [Point]) {
+  require points.size >= 2
+
+  last = points.size - 1
+  from = @add_corner(points[0])
+  to = @add_corner(points[last])
+  @blocks.push(Block { street, from, to, points, length: length_along(points) })
+  forward = Step {
+    block: BlockId.at(@blocks, @blocks.size - 1),
+    street,
+    from,
+    to,
+    leaving: points[0].to(points[1]),
+    arriving: points[last - 1].to(points[last]),
+  }
+
+  for step in [forward, forward.reversed()] {
+    @corners[step.from].exits.push(step)
+    @streets[street].corners.push_unique(step.from)
+  }
+}
+
+// Each block is rounded once, here, so that printed distances always add up.
+fn length_along(points: [Point]) -> Int {
+  var length = 0.0
+  for index in 1..points.size { length += points[index - 1].to(points[index]).length() }
+  length.round().to_int() else panic("coordinates are bounded")
+}
+
+// An area has the blocks whose middles are in its outline or on its edge, so add the blocks first.
+pub fn City.add_area(edit self, name: Str, outline: [Point]) {
+  var blocks = List<BlockId>()
+  for id: BlockId, block in @blocks {
+    count = block.points.size
+    if geometry.encloses_midpoint(outline, block.points[(count - 1) / 2], block.points[count / 2]) {
+      blocks.push(id)
+    }
+  }
+
+  @areas_by_key[words.key(name)] = @areas.size
+  @areas.push(Area { name, blocks })
+}

@@ -1,0 +1,38 @@
+// Splits text into words, so that names and sentences match whatever their case and punctuation.
+import unicode
+
+// `start` and `end` are byte offsets in the text that was split.
+pub data Word { key: Text, start: Size, end: Size }
+
+pub fn is_separator(char: Char) -> Bool {
+  char.is_space() or char is '.' | ',' | ';' | ':' | '(' | ')'
+}
+
+pub fn split(text: Str) -> List<Word> {
+  var found = List<Word>(), start: Size = 0
+  for (at, char) in unicode.char_indices(text) {
+    if not is_separator(char) { continue }
+    if start < at { found.push(word_at(text, start, at)) }
+    start = at + char.utf8_size()
+  }
+
+  if start < text.size { found.push(word_at(text, start, text.size)) }
+  found
+}
+
+fn word_at(text: Str, start: Size, end: Size) -> Word {
+  Word { key: unicode.name_key(text[start..end]), start, end }
+}
+
+// Every word is followed by a space, so that one key begins with another only at a whole word.
+pub fn joined(words: [Word]) -> Text {
+  var text = ""
+  for word in words { text.add("{word.key} ") }
+  text
+}
+
+pub fn key(text: Str) -> Text { joined(split(text)) }
+
+expect key("  St. JOHN'S  (Café),") == "st john's café "
+expect key(" . ") == ""
+expect split("é b").map(word => (word.start, word.end)) == [(0, 2), (3, 4)]
