@@ -1,0 +1,28 @@
+// Maps that the tests share.
+import ./city { City }
+import ./map_file
+
+pub const riverside_bytes: [u8] = embed "../examples/riverside.map"
+
+pub fn town_of(text: Str) -> City {
+  map_file.parse(text) catch e { panic("{e}") }
+}
+
+pub fn riverside() -> City { town_of(riverside_bytes.utf8_lossy()) }
+
+// Main has a crescent that meets it twice, a street that ends in a loop, and awkward names. It
+// becomes Broadway at its east end, which leads to a ring road.
+pub fn oddville() -> City {
+  town_of("""
+    units feet
+    street Main: 0,0 100,0 200,0 300,0 400,0 500,0 600,0
+    street Crescent: 100,0 100,50 200,50 200,0
+    street Lollipop: 300,0 300,100 250,100 250,200 350,200 350,100 300,100
+    street St. Éloi St.: 400,-100 400,0 400,100
+    street Lewis and Clark: 500,-100 500,0
+    street Lewis: 400,-100 500,-100
+    street Vee: 450,50 500,0 550,50
+    street Broadway: 600,0 700,10
+    street Ring: 700,10 700,100 800,100 800,-100 700,-100 700,10
+    """)
+}
