@@ -1,6 +1,7 @@
 // Maps that the tests share.
 import ./city { City }
 import ./map_file
+import ./words
 
 pub const riverside_bytes: [u8] = embed "../examples/riverside.map"
 
@@ -25,4 +26,8 @@ pub fn oddville() -> City {
     street Broadway: 600,0 700,10
     street Ring: 700,10 700,100 800,100 800,-100 700,-100 700,10
     """)
+}
+
+pub fn street(town: City, name: Str) -> city.StreetId {
+  town.find_street(words.key(name)) else panic("there's no {name}")
 }

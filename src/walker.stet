@@ -1,0 +1,203 @@
+// One walker: where they stand, and what one sentence of directions makes them do.
+import ./city { City, CornerId, Step, StreetId }
+import ./geometry { Compass, Side, Vector, side_of }
+
+// Which way to leave a corner.
+pub type Course =
+  | onward                   // "continue"
+  | around                   // "turn around"
+  | onward_on(StreetId)      // "continue on Alder"
+  | turn(Side, StreetId)     // "turn left on Alder"
+  | head(Compass, StreetId)  // "head north on Alder"
+
+// Where to stop walking.
+pub type Goal = street(StreetId) | end | fork
+
+pub type Purpose = counting | passing
+
+// What a sentence means.
+pub type Move =
+  | start(StreetId, StreetId, Compass?)
+  | face(Course)
+  | walk(Course, Goal, Purpose)
+  | note
+  | unreadable(reason: Text)
+
+pub type Pose =
+  | nowhere
+  | started(CornerId, Compass?)
+  | turned(Step)   // about to take this step
+  | arrived(Step)  // having just taken this step
+
+pub fn Pose.corner(self) -> CornerId? {
+  match self {
+    :nowhere => none
+    :started(corner, _) => corner
+    :turned(step) => step.from
+    :arrived(step) => step.to
+  }
+}
+
+pub fn Pose.heading(self) -> Vector? {
+  match self {
+    :nowhere => none
+    :started(_, facing) => (try facing).vector()
+    :turned(step) => step.leaving
+    :arrived(step) => step.arriving
+  }
+}
+
+// What one sentence walks, and how it leaves the walker.
+pub data Leg { steps: List<Step> = [], purpose: Purpose = :counting, pose: Pose }
+
+pub fn length_of(town: City, steps: [Step]) -> Int {
+  steps.sum(step => town.blocks[step.block].length)
+}
+
+// Why a sentence can't be followed.
+pub type Refusal =
+  | unreadable(reason: Text)
+  | not_started
+  | never_meet(StreetId, StreetId)
+  | meet_again(StreetId, StreetId)
+  | no_heading
+  | not_here(StreetId)
+  | wrong_way(StreetId, wanted: Text)
+  | two_ways(StreetId, wanted: Text)
+  | no_clear_way
+  | out_of_reach(StreetId, Goal)
+
+pub fn follow(town: City, pose: Pose, move: Move) -> Leg {
+  // Only a sentence that says to walk takes any steps, and it does so for the purpose that it
+  // gives.
+  claim if succeeds {
+    if move is :walk(_, _, purpose) { result.purpose == purpose } else { result.steps.is_empty() }
+  }
+
+  match move {
+    :unreadable(reason) => fail Refusal.unreadable(reason)
+    :note => Leg { pose }
+    :start(first, second, facing) => Leg {
+      pose: :started(find_corner(town, first, second), facing),
+    }
+    :face(course) => Leg { pose: :turned(choose_exit(town, pose, course)) }
+    :walk(course, goal, purpose) => {
+      steps = steps_to(town, choose_exit(town, pose, course), goal)
+      Leg { steps, purpose, pose: :arrived(steps[steps.size - 1]) }
+    }
+  }
+}
+
+fn find_corner(town: City, first: StreetId, second: StreetId) -> CornerId {
+  match town.meeting_corners(first, second) {
+    [] => fail Refusal.never_meet(first, second)
+    [corner] => corner
+    else => fail Refusal.meet_again(first, second)
+  }
+}
+
+// Returns the first step on this course.
+pub fn choose_exit(town: City, pose: Pose, course: Course) -> Step {
+  corner = pose.corner() else fail Refusal.not_started
+  exits = town.corners[corner].exits
+  match course {
+    :onward => way_onward(town, pose) else fail Refusal.no_clear_way
+    :around => way_back(town, pose) else fail Refusal.no_clear_way
+    :onward_on(street) if way_onward(town, pose) is some(step) and step.street == street => step
+    :onward_on(street) => exit_to_side(exits, pose.heading(), :ahead, street)
+    :turn(side, street) => exit_to_side(exits, pose.heading(), side, street)
+    :head(compass, street) => exit_by_compass(exits, compass, street)
+  }
+}
+
+fn exit_to_side(exits: [Step], heading: Vector?, side: Side, street: StreetId) -> Step {
+  if not exits.any(exit => exit.street == street) { fail Refusal.not_here(street) }
+  facing = heading else fail Refusal.no_heading
+  match exits.filter(exit => exit.street == street and side_of(facing, exit.leaving) == side) {
+    [] => fail Refusal.wrong_way(street, side.words)
+    [exit] => exit
+    else => fail Refusal.two_ways(street, side.words)
+  }
+}
+
+fn exit_by_compass(exits: [Step], compass: Compass, street: StreetId) -> Step {
+  if not exits.any(exit => exit.street == street) { fail Refusal.not_here(street) }
+  ways = exits.filter(exit => exit.street == street and compass.describes(exit.leaving))
+  match ways.sorted_by(exit => compass.angle_to(exit.leaving)) {
+    [] => fail Refusal.wrong_way(street, compass.name)
+    // A walker can't measure angles, so the nearest way has to be the plain choice.
+    [best, next, ..]
+        if compass.angle_to(next.leaving) - compass.angle_to(best.leaving)
+          < min_angle_between_ways => {
+      fail Refusal.two_ways(street, compass.name)
+    }
+    [best, ..] => best
+  }
+}
+
+const min_angle_between_ways = 0.1  // In radians. It's about 6 degrees.
+
+fn way_onward(town: City, pose: Pose) -> Step? {
+  match pose {
+    :nowhere => none
+    :started(corner, _) => only_exit(town.corners[corner].exits, try pose.heading(), :ahead)
+    :turned(step) => step
+    :arrived(step) => step_after(town, step)
+  }
+}
+
+fn way_back(town: City, pose: Pose) -> Step? {
+  match pose {
+    :nowhere => none
+    :started(corner, _) => only_exit(town.corners[corner].exits, try pose.heading(), :behind)
+    :turned(step) => step_after(town, step.reversed())
+    :arrived(step) => step.reversed()
+  }
+}
+
+fn only_exit(exits: [Step], heading: Vector, side: Side) -> Step? {
+  [only] = exits.filter(exit => side_of(heading, exit.leaving) == side) else return none
+  only
+}
+
+// A street is followed wherever it bends. Where it forks, it's only followed straight ahead.
+fn step_after(town: City, step: Step) -> Step? {
+  ways = town.exits_on(step.to, step.street).filter(exit => exit != step.reversed())
+  if ways is [only] { only } else { only_exit(ways, step.arriving, :ahead) }
+}
+
+// Returns the steps along a street, until it ends, forks or comes back to a block that it has had.
+pub fn route_from(town: City, first: Step) -> List<Step> {
+  var route: List<Step> = [first], seen = Set.of([first.block]), latest = first
+  while step_after(town, latest) is some(next) and not seen.has(next.block) {
+    seen.add(next.block)
+    route.push(next)
+    latest = next
+  }
+
+  route
+}
+
+// Returns the goals at which a walker who takes this step would stop.
+pub fn goals_after(town: City, step: Step) -> List<Goal> {
+  var goals = town.cross_streets(step.to, step.street).map(street => Goal.street(street))
+  ways = town.exit_count(step.to, step.street)
+  if ways == 1 { goals.push(:end) }
+  if ways > 2 { goals.push(:fork) }
+  goals
+}
+
+fn steps_to(town: City, first: Step, goal: Goal) -> List<Step> {
+  route = route_from(town, first)
+  last = route.find_where(step => goals_after(town, step).has(goal))
+    else fail Refusal.out_of_reach(first.street, goal)
+  route[..last + 1]
+}
+
+pub fn Goal.words(self, town: City) -> Text {
+  match self {
+    :street(street) => town.street_name(street)
+    :end => "the end"
+    :fork => "the fork"
+  }
+}
