@@ -47,6 +47,8 @@ pub type City {
   pub readonly corners: List<Corner> = [],
   pub readonly blocks: List<Block> = [],
   pub readonly areas: List<Area> = [],
+  pub readonly most_words_in_a_name: Size = 0,
+  abbreviations: Set<Text> = Set(),
   streets_by_key: Map<Text, StreetId> = Map(),
   corners_by_point: Map<Point, CornerId> = Map(),
   areas_by_key: Map<Text, Size> = Map(),
@@ -60,6 +62,9 @@ pub fn City.find_street(self, key: Str) -> StreetId? { @streets_by_key.get(key) 
 pub fn City.find_area(self, name: Str) -> read Area? {
   @areas[try @areas_by_key.get(words.key(name))]
 }
+
+// Returns whether some street's name has a period after the word that has this key.
+pub fn City.is_abbreviation(self, key: Str) -> Bool { @abbreviations.has(key) }
 
 pub fn City.street_name(self, street: StreetId) -> Str { @streets[street].name }
 
@@ -104,8 +109,15 @@ fn City.corner_name(self, corner: CornerId, street: StreetId, origin: CornerId) 
 
 // Returns the street that has this name, and adds it if it's new.
 pub fn City.add_street(edit self, name: Str) -> StreetId {
-  key = words.key(name)
+  name_words = words.split(name)
+  key = words.joined(name_words)
   if @find_street(key) is some(street) { return street }
+
+  @most_words_in_a_name = max(@most_words_in_a_name, name_words.size)
+  for word in name_words {
+    if name[word.end..].starts_with(".") { @abbreviations.add(word.key) }
+  }
+
   @streets.push(Street { name })
   added = StreetId.at(@streets, @streets.size - 1)
   @streets_by_key[key] = added
