@@ -1,0 +1,54 @@
+import ./explain
+import ./fixtures { oddville, riverside }
+
+test "headings divide the text into teams" {
+  text =
+    "Start at Alder and First.\n\nTEAM West:\r\nNote: Stay together. Go.\nTurn around. Turn around."
+  teams = teams_of(riverside(), text)
+  expect teams.map(team => team.title()) == ["Unnamed team", "Team West"]
+  expect teams[1].sentences.map(sentence => "{text[sentence.start..sentence.end]}")
+    == ["Note: Stay together. Go.", "Turn around.", "Turn around."]
+}
+
+test "an impossible turn stops that team's trace, and no other's" {
+  teams = teams_of(riverside(), """
+    Team West
+    Start at Alder and First facing north.
+    Turn left on Alder and continue to Fifth.
+    Start at Alder and First facing north.
+    Continue to Birch.
+    Team East
+    Start at Alder and First facing south.
+    Turn left on Alder and continue to Fifth.
+    """)
+  expect teams.map(team => team.walk.legs.map(leg => leg.steps.size)) == [[0], [0, 4]]
+  expect teams[0].stopping_sentence()?.text == "Turn left on Alder and continue to Fifth."
+  expect teams[1].stopping_sentence() is none
+}
+
+fn ending(text: Str) -> Text {
+  town = oddville()
+  traced = teams_of(town, text)[0].walk
+  explain.why_stopped(town, traced)
+    else explain.place(town, walk.pose_after(traced.legs, traced.legs.size))
+}
+
+test "a turn and its walk may be separate sentences" {
+  expect ending(
+    "Start at Main and Lollipop facing west. Turn right on Lollipop.\nNote: dark\nContinue to the fork"
+  ) == "at the fork of Lollipop, facing north"
+  expect ending("Start at Main and Vee. Head east on Main. Turn around. Continue to the end.")
+    == "at the end of Main, facing west"
+}
+
+test "a stop is explained" {
+  start = "Start at Main and Lollipop facing east."
+  expect ending("{start} Turn right on Lollipop")
+    == "Lollipop doesn't go right here. It goes left (north)."
+  expect ending("{start} Turn left on Vee")
+    == "Vee isn't here. The walker is at Main and Lollipop, facing east."
+  expect ending("{start} Continue to Crescent") == "Main doesn't reach Crescent in that direction."
+  expect ending("{start} Continue to Vee. Turn left on Vee")
+    == "Vee goes left in two ways here: left (northwest) and left (northeast)."
+  expect ending("Start at Main and Ring") == "Main and Ring don't meet."
+}

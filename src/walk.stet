@@ -1,0 +1,36 @@
+// A team's whole walk: its sentences followed in order, as far as they're possible.
+import ./city { City }
+import ./walker { Leg, Move, Pose, Refusal, follow }
+
+// There's a leg for each sentence that was followed. `refusal` says why the next one couldn't be.
+pub data Walk { legs: List<Leg>, refusal: Refusal? }
+
+// Returns the walker's pose after the first `count` legs.
+pub fn pose_after(legs: [Leg], count: Size) -> Pose {
+  if count == 0 { :nowhere } else { legs[count - 1].pose }
+}
+
+pub fn Walk.of(town: City, moves: [Move]) -> Walk {
+  // Each leg is what its sentence does from where the one before it ended.
+  claim result.legs.size <= moves.size
+  claim every index, leg in result.legs {
+    follow(town, pose_after(result.legs, index), moves[index]) returns followed and followed == leg
+  }
+
+  // The walk ends early only at a sentence that can't be followed, and then it says why.
+  claim (result.refusal is none) == (result.legs.size == moves.size)
+  claim if result.legs.size < moves.size {
+    follow(town, pose_after(result.legs, result.legs.size), moves[result.legs.size]) fails _
+  }
+
+  var legs = List<Leg>()
+  for move in moves {
+    leg = follow(town, pose_after(legs, legs.size), move) catch refusal {
+      return Walk { legs, refusal }
+    }
+
+    legs.push(leg)
+  }
+
+  Walk { legs, refusal: none }
+}
