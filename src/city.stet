@@ -48,7 +48,7 @@ pub type City {
   pub readonly blocks: List<Block> = [],
   pub readonly areas: List<Area> = [],
   pub readonly most_words_in_a_name: Size = 0,
-  abbreviations: Set<Text> = Set(),
+  abbreviations: Map<Text, Set<Text>> = Map(),
   streets_by_key: Map<Text, StreetId> = Map(),
   corners_by_point: Map<Point, CornerId> = Map(),
   areas_by_key: Map<Text, Size> = Map(),
@@ -63,8 +63,8 @@ pub fn City.find_area(self, name: Str) -> read Area? {
   @areas[try @areas_by_key.get(words.key(name))]
 }
 
-// Returns whether some street's name has a period after the word that has this key.
-pub fn City.is_abbreviation(self, key: Str) -> Bool { @abbreviations.has(key) }
+// If some street's name has a period after this word, returns the words that follow it in a name.
+pub fn City.words_after_abbreviation(self, key: Str) -> read Set<Text>? { @abbreviations.get(key) }
 
 pub fn City.street_name(self, street: StreetId) -> Str { @streets[street].name }
 
@@ -114,8 +114,10 @@ pub fn City.add_street(edit self, name: Str) -> StreetId {
   if @find_street(key) is some(street) { return street }
 
   @most_words_in_a_name = max(@most_words_in_a_name, name_words.size)
-  for word in name_words {
-    if name[word.end..].starts_with(".") { @abbreviations.add(word.key) }
+  for index, word in name_words {
+    if not name[word.end..].starts_with(".") { continue }
+    edit followers = @abbreviations.get_or_insert(word.key, Set())
+    if name_words.get(index + 1) is some(next) { followers.add(next.key) }
   }
 
   @streets.push(Street { name })

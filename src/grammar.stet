@@ -193,7 +193,8 @@ pub fn split_sentences(town: City, line: Str) -> List<(Size, Size)> {
 
 // A period that could belong to a name, as in "St. Mary", ends a sentence only if another opens.
 fn can_end_between(town: City, word: Word, next: Word) -> Bool {
-  not town.is_abbreviation(word.key)
-    or next.key == "then"
+  followers = town.words_after_abbreviation(word.key) else return true
+  if followers.has(next.key) { return false }
+  next.key == "then"
     or openings.any(opening => opening.keys.any(key => key.starts_with("{next.key} ")))
 }

@@ -53,3 +53,8 @@ test "a period ends a sentence unless it's in a name" {
     == ["Continue to St. Éloi St.", "Turn around"]
   expect sentences(" .. ").is_empty()
 }
+
+test "a name isn't cut at a word that could open a sentence" {
+  town = fixtures.town_of("street King Jr. Walk: 0,0 9,0\nstreet B: 0,0 0,9")
+  expect split_sentences(town, "Start at King Jr. Walk and B").size == 1
+}
