@@ -1,14 +1,22 @@
 // The editor's state: the text, the caret, and what follows from them. It knows nothing of files.
 import extra/tui
-import ./city { City }
+import ./city { Area, BlockId, City }
 import ./complete { Suggestion }
 import ./coverage { Status }
 import ./plan { Team }
-import ./walker { Leg }
+import ./walk
+import ./walker { Leg, Pose }
 import ./words
 
 // The state is copied for each key, so the large parts are Frozen and the undo history is bounded.
 const max_undo_bytes = 1 << 20
+
+// What the map shows.
+pub table Zoom | words: Str {
+  area         | "the team's area"
+  walker       | "around the walker"
+  whole_map    | "all streets"
+}
 
 pub type App {
   pub readonly town: Frozen<City>,
@@ -16,6 +24,7 @@ pub type App {
   pub readonly statuses: Frozen<List<Status>>,
   pub readonly suggestions: Frozen<List<Suggestion>>,
   pub readonly chosen: Size = 0,  // the suggestion that Tab takes
+  pub readonly zoom: Zoom = :area,
   editor: tui.Editor,
 }
 
@@ -43,6 +52,15 @@ pub fn App.caret(self) -> Size { @editor.before_cursor.size }
 
 pub fn App.current_team(self) -> read Team? {
   @teams.value.last_where(team => team.start <= @caret())
+}
+
+pub fn App.current_area(self) -> read Area? { @town.value.find_area((try @current_team()).name) }
+
+pub fn App.status(self, block: BlockId) -> Status { @statuses.value[Int(block)] }
+
+pub fn App.pose(self) -> Pose {
+  legs = @legs_to_caret()
+  walk.pose_after(legs, legs.size)
 }
 
 // Returns the current team's legs for the sentences that the caret is in or after.
@@ -83,6 +101,8 @@ pub fn App.go_to_next_stop(edit self) {
   stops = @teams.value.filter_map(team => team.stopping_sentence()?.end)
   if (stops.first_where(end => end > @caret()) else stops.first()) is some(end) { @move_caret(end) }
 }
+
+pub fn App.next_zoom(edit self) { @zoom = Zoom.all[(Int(@zoom) + 1) % Zoom.all.size] }
 
 pub fn App.choose_next(edit self) {
   if @suggestions.value.size > 0 { @chosen = (@chosen + 1) % @suggestions.value.size }

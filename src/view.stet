@@ -2,18 +2,79 @@
 import extra/term_ui as ui
 import extra/tui { Frame, Style }
 import ./app { App }
+import ./city { BlockId }
+import ./coverage { Status }
 import ./explain
+import ./map_view
 import ./text_view
-import ./walk
+import ./walker { Purpose }
 
-const suggestion_rows = 5
+const list_rows = 5
 const alarm = Style { color: :red, bold: true }
 
 pub fn show(edit state: App) {
-  directions_panel(edit state)
-  suggestions_panel(state)
+  totals_line(state)
+  ui.row(height: :fill, () => {
+    ui.column(width: :percent(45), () => {
+      directions_panel(edit state)
+      suggestions_panel(state)
+    })
+
+    ui.column(width: :fill, () => {
+      ui.panel(
+        "Map: {state.zoom.words}",
+        height: :fill,
+        () => ui.canvas((edit frame) => map_view.draw(edit frame, state)),
+      )
+      missed_panel(state)
+    })
+  })
+
   status_line(state)
+  if ui.is_pressed(:function(3)) { state.next_zoom() }
   if ui.is_pressed(:char('q'), mods: :ctrl) { ui.quit() }
+}
+
+// This is also the map's legend.
+fn totals_line(state: App) {
+  var runs = List<tui.Run>()
+  stopped = state.teams.value.count(
+    team => team.stopping_sentence() is some(sentence) and not state.is_being_typed(sentence)
+  )
+  for status in Status.all {
+    (pen, style) = map_view.status_look(status)
+    count = state.statuses.value.count(each => each == status)
+    runs.push(tui.Run { text: " {pen.level.repeat(2)} {count} {status.name} ", style })
+  }
+
+  for purpose in Purpose.all {
+    (pen, style) = map_view.walk_look(purpose, :once)
+    runs.push(tui.Run { text: " {pen.level.repeat(2)} {purpose.name} ", style })
+  }
+
+  if stopped > 0 {
+    runs.push(tui.Run { text: " {stopped.with_noun("team", "teams")} stopped", style: alarm })
+  }
+
+  ui.styled_text(runs, wraps: false)
+}
+
+fn missed_panel(state: App) {
+  town = state.town.value
+  area = state.current_area()
+  blocks = area?.blocks else List.filled_by(town.blocks.size, at => BlockId.at(town.blocks, at))
+  missed = blocks.filter(block => state.status(block) == :missed)
+  shown = missed.first_items(if missed.size > list_rows { list_rows - 1 } else { list_rows })
+  ui.panel(
+    "Missed in {area?.name else "all"}: {missed.size}",
+    height: :fixed(list_rows + 2),
+    () => {
+      for block in shown { ui.label(town.block_name(block)) }
+      if shown.size < missed.size {
+        ui.label("and {missed.size - shown.size} more", style: Style { dim: true })
+      }
+    },
+  )
 }
 
 fn directions_panel(edit state: App) {
@@ -56,31 +117,27 @@ fn suggestions_panel(state: App) {
 
   ui.panel(
     title,
-    () => ui.canvas(
-      height: :fixed(suggestion_rows),
-      (edit frame) => draw_suggestions(edit frame, state),
-    ),
+    () => ui.canvas(height: :fixed(list_rows), (edit frame) => draw_suggestions(edit frame, state)),
   )
 }
 
 fn draw_suggestions(edit frame: Frame, state: App) {
-  first = state.chosen - state.chosen % suggestion_rows
-  for row, suggestion in state.suggestions.value[first..].first_items(suggestion_rows) {
+  first = state.chosen - state.chosen % list_rows
+  for row, suggestion in state.suggestions.value[first..].first_items(list_rows) {
     frame.put(frame.columns - suggestion.detail.size, row, suggestion.detail, Style { dim: true })
     frame.put(0, row, " {suggestion.label} ", Style { reverse: first + row == state.chosen })
   }
 }
 
 fn status_line(state: App) {
-  (message, style) = status(state)
+  (message, style) = status_message(state)
   ui.column(height: :fixed(2), () => ui.text(message, style: style))
 }
 
-fn status(state: App) -> (Text, Style) {
+fn status_message(state: App) -> (Text, Style) {
   town = state.town.value
   team = state.current_team() else return ("Begin with a line such as \"Team North\".", Style {})
-  legs = state.legs_to_caret()
-  position = "{team.title()} is {explain.place(town, walk.pose_after(legs, legs.size))}."
+  position = "{team.title()} is {explain.place(town, state.pose())}."
   sentence = team.stopping_sentence() else return (position, Style {})
   if state.is_being_typed(sentence) { return (position, Style {}) }
 

@@ -26,7 +26,7 @@ test "a typed sentence is traced and measured" {
 
 test "Tab takes a suggestion, Shift-Tab skips one, and Ctrl-Z and Ctrl-R undo and redo" {
   var desk = Desk.new(started)
-  expect ui.highlighted_text(desk.frame_after("\t\t\t\x1b[Z")).trim() == "Third"
+  expect ui.highlighted_text(desk.frame_after("\t\t\t\x1b[Z")).words().list() == ["↓", "Third"]
   _ = desk.press("\t")
   expect desk.state.text().ends_with("\nTurn left on Alder and continue to Third\n")
   _ = desk.press("\x1a")
