@@ -25,6 +25,7 @@ pub type App {
   pub readonly suggestions: Frozen<List<Suggestion>>,
   pub readonly chosen: Size = 0,  // the suggestion that Tab takes
   pub readonly zoom: Zoom = :area,
+  pub save_problem: Text? = none,
   editor: tui.Editor,
 }
 

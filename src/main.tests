@@ -54,3 +54,37 @@ test "a mistake in the map is reported with its line" {
   Fs.files["town.map"] = copy "\nstreet Alder: 0,0".bytes
   expect main() == 1 and was_logged("the map has a mistake on line 2: it takes at least two points")
 }
+
+test "what was typed is saved however the editor ends" {
+  run_as_written()
+  Stdin.after(500ms, " Turn around.")
+  match each(0..3) {
+    0 => Stdin.after(1s, quit)
+    1 => Stdin.after(1s, "\x03")
+    else => Signals.after(1s, :hup)
+  }
+
+  _ = main()
+  expect Fs.files["walks.txt"] == "{started} Turn around.".bytes
+}
+
+test "a new file starts with a heading for each area" {
+  run_as_written()
+  _ = Fs.files.swap_remove("walks.txt")
+  Stdin.after(1s, "Note: hi{quit}")
+  expect main() == 0 and Fs.files["walks.txt"] == "Team West\nNote: hi\n\nTeam East\n\n"
+}
+
+test "directions that can't be read are left alone" {
+  Fs.files["walks.txt"] = [0xff]
+  expect main() == 1 and was_logged("can't read the directions") and Fs.files["walks.txt"] == [0xff]
+}
+
+test "directions that can't be saved are printed at the end" {
+  run_as_written()
+  Fs.free_bytes = 0
+  Stdin.after(1s, " Turn around.")
+  Stdin.after(3s, quit)
+  expect main() == 1 and was_logged("can't save the directions")
+  expect Stdout.out.contains("Not saved") and Stdout.out.ends_with("{started} Turn around.\n")
+}

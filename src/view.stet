@@ -135,6 +135,8 @@ fn status_line(state: App) {
 }
 
 fn status_message(state: App) -> (Text, Style) {
+  if state.save_problem is some(problem) { return ("Not saved: {problem}", alarm) }
+
   town = state.town.value
   team = state.current_team() else return ("Begin with a line such as \"Team North\".", Style {})
   position = "{team.title()} is {explain.place(town, state.pose())}."

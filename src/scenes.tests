@@ -1,0 +1,56 @@
+// These tests run whole copies of the program on a simulated machine.
+import tasks
+import extra/tui
+import server/scenarios { HostProcess, becomes_true, read_file, start_command }
+import ./fixtures
+import ./main
+
+fn with_files(scene: fn()) {
+  map = fixtures.riverside_bytes.utf8_lossy()
+  scenarios.run(
+    main.main,
+    autostart: false,
+    files: [("town.map", map), ("walks.txt", "Note:")],
+    scene,
+  )
+}
+
+fn start_editor() -> HostProcess {
+  editor = start_command("town.map walks.txt", has_terminal: true)
+  expect comes_to_show(editor, "Directions")
+  editor
+}
+
+fn comes_to_show(editor: HostProcess, text: Str) -> Bool {
+  becomes_true(5s, () => {
+    var pane = tui.Pane.new(80, 24, 0)
+    _ = pane.push(editor.terminal_output().bytes)
+    pane.frame(0).text().contains(text)
+  })
+}
+
+test "a kill loses nothing that was typed three seconds before" with scenarios {
+  with_files(() => {
+    editor = start_editor()
+    editor.type_text(" kept")
+    _ = tasks.sleep(3s)
+    editor.signal(:kill)
+    expect read_file("walks.txt") == "Note: kept"
+  })
+}
+
+test "two editors don't overwrite each other unless they're told to" with scenarios {
+  with_files(() => {
+    first = start_editor()
+    second = start_editor()
+    first.type_text(" one\x13")
+    second.type_text(" two")
+    expect comes_to_show(second, "Not saved: another program has changed the file")
+    expect read_file("walks.txt") == "Note: one"
+
+    second.type_text("\x0f\x11")
+    first.type_text("\x11")
+    expect second.wait_for_exit(5s) == 0 and first.wait_for_exit(5s) == 0
+    expect read_file("walks.txt") == "Note: two"
+  })
+}
