@@ -18,6 +18,9 @@ pub table Zoom | words: Str {
   whole_map    | "all streets"
 }
 
+// Text that's being read in place of the editor.
+pub data Page { title: Text, lines: Frozen<List<Text>> }
+
 pub type App {
   pub readonly town: Frozen<City>,
   pub readonly teams: Frozen<List<Team>>,
@@ -26,6 +29,8 @@ pub type App {
   pub readonly chosen: Size = 0,  // the suggestion that Tab takes
   pub readonly zoom: Zoom = :area,
   pub save_problem: Text? = none,
+  pub notice: Text? = none,  // shown until the next key
+  pub page: Page? = none,
   editor: tui.Editor,
 }
 
@@ -101,6 +106,10 @@ pub fn App.move_by_rows(edit self, rows: Int, columns: Size) {
 pub fn App.go_to_next_stop(edit self) {
   stops = @teams.value.filter_map(team => team.stopping_sentence()?.end)
   if (stops.first_where(end => end > @caret()) else stops.first()) is some(end) { @move_caret(end) }
+}
+
+pub fn App.open_page(edit self, title: Str, text: Str) {
+  @page = Page { title, lines: Frozen.of(text.lines().map(line => "{line}")) }
 }
 
 pub fn App.next_zoom(edit self) { @zoom = Zoom.all[(Int(@zoom) + 1) % Zoom.all.size] }

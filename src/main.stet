@@ -12,10 +12,18 @@ import ./app { App }
 import ./city { City }
 import ./document { Document }
 import ./map_file
+import ./plan
+import ./report
 import ./view
 
 // Edits the walking directions in DIRECTIONS, and traces them on the streets in MAP.
-data Options { map: cli.File, directions: cli.File }
+data Options {
+  map: cli.File,
+  directions: cli.File,
+  print: Bool,  // print the directions and the missed blocks, and don't open the editor
+  // where to print (by default, printout.txt for Ctrl-P and the screen for --print)
+  out: cli.File?,
+}
 
 Options is cli.Cli { map as "MAP", directions as "DIRECTIONS" }
 
@@ -30,15 +38,16 @@ fn load_map(path: Path) -> City {
   map_file.parse(text) catch e { fail Failure { message: "the map has a mistake on {e}" } }
 }
 
+fn unreadable(problem: io.Error) -> Failure {
+  Failure { message: "can't read the directions: {problem}" }
+}
+
 type State { app: App, document: Document }
 
 fn open_editor(take town: City, path: Path) -> State {
   headings = town.areas.map(area => "Team {area.name}\n\n")
   template: Text = if headings.is_empty() { "Team 1\n\n" } else { headings.join("\n") }
-  directions = Document.read_or_begin(path, template) catch e {
-    fail Failure { message: "can't read the directions: {e}" }
-  }
-
+  directions = Document.read_or_begin(path, template) catch e { fail unreadable(e) }
   State { app: App.new(town, directions.saved), document: directions }
 }
 
@@ -54,8 +63,31 @@ fn save(edit state: State, is_forced: Bool) {
   }
 }
 
-fn show(edit state: State) {
+fn print_report(options: Options, out: Path?, town: City, teams: [plan.Team]) {
+  {
+    if out is some(path)
+        and (io.is_same_file(path, options.map.path())
+          or io.is_same_file(path, options.directions.path())) {
+      fail Failure { message: "can't print over the map or the directions" }
+    }
+
+    io.save_or_print(out, add => add(report.printout(town, teams)))
+  } catch io.Error(problem) {
+    fail Failure { message: "can't print: {problem}" }
+  }
+}
+
+fn print_from_editor(edit state: App, options: Options) {
+  out: Path = options.out?.path() else "printout.txt"
+  state.notice = "Printed to {out.display()}."
+  print_report(options, out, state.town.value, state.teams.value) catch failure {
+    state.notice = "Sorry, {failure.message}"
+  }
+}
+
+fn show(edit state: State, options: Options) {
   view.show(edit state.app)
+  if ui.is_pressed(:char('p'), mods: :ctrl) { print_from_editor(edit state.app, options) }
   if ui.every("save", save_interval) { save(edit state, is_forced: false) }
   if ui.is_pressed(:char('s'), mods: :ctrl) { save(edit state, is_forced: false) }
   if state.app.save_problem is not none and ui.is_pressed(:char('o'), mods: :ctrl) {
@@ -64,12 +96,12 @@ fn show(edit state: State) {
 }
 
 // Takes over the terminal, runs the view until it ends, and then puts the terminal back.
-fn run_on_screen(edit state: State) -> ui.Ending {
+fn run_on_screen(edit state: State, options: Options) -> ui.Ending {
   (ending, received) = terminal.full_screen(time_to_stop, screen => with ScreenIo = screen.io() {
     ui.run(
       edit state,
       ui.Options { uses_mouse: false },
-      (edit draft, edit provider) => with ui.View = edit provider { show(edit draft) },
+      (edit draft, edit provider) => with ui.View = edit provider { show(edit draft, options) },
     )
   }) catch e {
     fail Failure { message: "can't use the terminal: {e}" }
@@ -89,8 +121,15 @@ fn save_at_exit(edit state: State) {
 }
 
 fn run(options: Options) -> u8 {
-  var state = open_editor(load_map(options.map.path()), options.directions.path())
-  ending = run_on_screen(edit state) catch failure {
+  town = load_map(options.map.path())
+  if options.print {
+    directions = Document.read(options.directions.path()) catch e { fail unreadable(e) }
+    print_report(options, options.out?.path(), town, plan.teams_of(town, directions.saved))
+    return 0
+  }
+
+  var state = open_editor(town, options.directions.path())
+  ending = run_on_screen(edit state, options) catch failure {
     save_at_exit(edit state)
     fail failure
   }

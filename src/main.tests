@@ -88,3 +88,24 @@ test "directions that can't be saved are printed at the end" {
   expect main() == 1 and was_logged("can't save the directions")
   expect Stdout.out.contains("Not saved") and Stdout.out.ends_with("{started} Turn around.\n")
 }
+
+test "Ctrl-P prints what's on the screen" {
+  run_as_written()
+  Stdin.after(500ms, " Continue to Fifth.\x10")
+  Stdin.after(1s, quit)
+  expect main() == 0 and Stdout.out.contains("Printed to")
+  expect Fs.files["printout.txt"].contains("Counting 480 m")
+}
+
+test "--print needs no terminal" {
+  run_as_written()
+  Terminal.attached = false
+  Env.arguments.push("--print")
+  expect main() == 0 and Stdout.out.contains("Missed blocks in area West: 17")
+}
+
+test "the printout never replaces an input" {
+  run_as_written()
+  Env.arguments.append(["--print", "--out", each("walks.txt", "town.map")])
+  expect main() == 1 and was_logged("can't print over") and Fs.files == disk_with_files().files
+}

@@ -5,7 +5,9 @@ import ./app { App }
 import ./city { BlockId }
 import ./coverage { Status }
 import ./explain
+import ./help
 import ./map_view
+import ./report
 import ./text_view
 import ./walker { Purpose }
 
@@ -13,6 +15,27 @@ const list_rows = 5
 const alarm = Style { color: :red, bold: true }
 
 pub fn show(edit state: App) {
+  ui.intercept_keys(_ => {
+    state.notice = none
+    false
+  })
+
+  if state.page is some(page) {
+    ui.panel(
+      page.title,
+      () => ui.scroll_list("page", page.lines.value.size, at => ui.text(page.lines.value[at])),
+    )
+    if file_message(state) is some((message, style)) { ui.text(message, style: style) }
+    ui.label("Esc back  Arrows scroll  ^P print  ^Q quit", style: Style { dim: true })
+    if ui.is_pressed(:escape) { state.page = none }
+  } else {
+    editor_screen(edit state)
+  }
+
+  if ui.is_pressed(:char('q'), mods: :ctrl) { ui.quit() }
+}
+
+fn editor_screen(edit state: App) {
   totals_line(state)
   ui.row(height: :fill, () => {
     ui.column(width: :percent(45), () => {
@@ -31,8 +54,16 @@ pub fn show(edit state: App) {
   })
 
   status_line(state)
+  ui.label(
+    "F1 help  F2 report  F3 zoom  ^G next stop  ^Z undo  ^P print  ^Q save and quit",
+    style: Style { dim: true },
+  )
+  if ui.is_pressed(:function(1)) { state.open_page("Help", help.text) }
+  if ui.is_pressed(:function(2)) {
+    state.open_page("Report", report.pages(state.town.value, state.teams.value).join("\n\n"))
+  }
+
   if ui.is_pressed(:function(3)) { state.next_zoom() }
-  if ui.is_pressed(:char('q'), mods: :ctrl) { ui.quit() }
 }
 
 // This is also the map's legend.
@@ -71,7 +102,7 @@ fn missed_panel(state: App) {
     () => {
       for block in shown { ui.label(town.block_name(block)) }
       if shown.size < missed.size {
-        ui.label("and {missed.size - shown.size} more", style: Style { dim: true })
+        ui.label("and {missed.size - shown.size} more (F2)", style: Style { dim: true })
       }
     },
   )
@@ -97,6 +128,7 @@ fn edit_by_key(edit state: App, event: tui.Event, columns: Size, rows: Size) -> 
     :key(:home, :ctrl) => state.move_caret(0)
     :key(:end, :ctrl) => state.move_caret(state.text().size)
     :key(:char('g'), :ctrl) => state.go_to_next_stop()
+    :key(:char('p'), :ctrl) => return false  // This prints, and isn't readline's Up.
     // The line editor knows a new line, undo and redo by readline's keys.
     :key(:enter, :plain) => return state.handle(:key(:enter, :alt))
     :key(:char('z'), :ctrl) => return state.handle(:key(:char('_'), :ctrl))
@@ -134,8 +166,13 @@ fn status_line(state: App) {
   ui.column(height: :fixed(2), () => ui.text(message, style: style))
 }
 
+fn file_message(state: App) -> (Text, Style)? {
+  if state.notice is some(notice) { return (notice, Style { bold: true }) }
+  ("Not saved: {try state.save_problem}", alarm)
+}
+
 fn status_message(state: App) -> (Text, Style) {
-  if state.save_problem is some(problem) { return ("Not saved: {problem}", alarm) }
+  if file_message(state) is some(message) { return message }
 
   town = state.town.value
   team = state.current_team() else return ("Begin with a line such as \"Team North\".", Style {})

@@ -1,4 +1,5 @@
 import ./fixtures { riverside }
+import ./plan
 
 const up = "\x1b[A"
 const started = "Team West\nStart at Alder and First facing south.\n\n"
@@ -64,4 +65,65 @@ test "long directions scroll to keep the caret in view" {
   var desk = Desk.new("{started}{"Note: on\n".repeat(100)}Note: last")
   expect desk.press("").contains("Note: last")
   expect desk.press("\x1b[1;5H").contains("Start at Alder")
+}
+
+test "F1 and F2 open pages, in which typing changes nothing" {
+  var desk = Desk.new(started)
+  expect desk.press("\x1bOPxyz").contains("just passing through")
+  expect desk.press("\x1b").contains("Missed in West: 17") and desk.state.text() == started
+  expect desk.press("\x1bOQ").contains("Missed blocks in area West: 17")
+  expect desk.press("\x1b[F").contains("Blocks counted once: 0")
+}
+
+test "the totals follow each key" {
+  var desk = Desk.new(started)
+  expect desk.press("Turn left on Alder to Third").contains("2 once  ┄┄ 27 missed  ══ 0 twice")
+  expect desk.press(". Turn around to Second").contains("1 once  ┄┄ 27 missed  ══ 1 twice")
+  expect desk.press(", j\t").contains("2 once  ┄┄ 27 missed  ══ 0 twice")
+}
+
+const some_keys = [
+  "\t",
+  "\t\t\t",
+  "\x1b[Z",
+  "\r",
+  "\x7f",
+  "\x1b[3~",
+  up,
+  "\x1b[B",
+  "\x1b[C",
+  "\x1b[D",
+  "\x1b[5~",
+  "\x01",
+  "\x07",
+  "\x0b",
+  "\x19",
+  "\x1a",
+  "\x12",
+  "\x1bOR",
+  " ",
+  ".",
+  ",",
+  "(",
+  "é",
+  "\u{301}",
+  "街",
+  "\u{a0}",
+  "Team ",
+  "Note",
+  "then",
+  "\x1b[200~Turn\taround\r\nTeam East\x1b[201~",
+]
+
+test "after any keys, at any size, the coverage is that of the text" (
+  picks: [u8; 30],
+  columns: u8,
+  rows: u8,
+) {
+  var desk = Desk.new(started, (columns % 100, rows % 30))
+  for pick in picks {
+    _ = desk.frame_after(some_keys[pick % some_keys.size])
+    teams = plan.teams_of(desk.state.town.value, desk.state.text())
+    expect desk.state.statuses.value == coverage.statuses(29, teams)
+  }
 }
