@@ -128,7 +128,7 @@ pub fn App.accept_suggestion(edit self) {
 }
 
 fn App.retrace(edit self) {
-  @teams = Frozen.of(plan.teams_of(@town.value, @text()))
+  @teams = Frozen.of(plan.teams_of(@town.value, @text(), @teams.value))
   @statuses = Frozen.of(coverage.statuses(@town.blocks.size, @teams.value))
 }
 

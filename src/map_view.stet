@@ -154,9 +154,14 @@ fn draw_blocks(edit drawing: Sketch, view: Viewport, state: App) {
 
 // Names each street once: off its end if there's room, or else beside one of its blocks.
 fn draw_names(edit drawing: Sketch, view: Viewport, town: City) {
+  nearby = town.blocks.filter(block => block.points.any(point => {
+    dot = view.dot(point)
+    drawing.shows(dot.column(), dot.row())
+  }))
+
   var named = Set<StreetId>()
   for is_off_the_end in [true, false] {
-    for block in town.blocks {
+    for block in nearby {
       if named.has(block.street) { continue }
       name = town.street_name(block.street)
       width = tui.display_width(name)

@@ -8,7 +8,7 @@ import ./words
 // Here and in Team, `start` and `end` are byte offsets in the whole text.
 pub data Sentence { text: Text, start: Size, end: Size, move: Move }
 
-pub data Team { name: Text, start: Size, sentences: List<Sentence>, walk: Walk }
+pub data Team { name: Text, text: Text, start: Size, sentences: List<Sentence>, walk: Walk }
 
 pub fn Team.title(self) -> Text {
   if @name.is_empty() { "Unnamed team" } else { "Team {@name}" }
@@ -20,7 +20,7 @@ pub fn Team.stopping_sentence(self) -> read Sentence? { @sentences.get(@walk.leg
 pub type LineKind = heading(name: Str) | note | sentences
 
 pub fn kind_of(line: Str) -> LineKind {
-  first = words.split(line).first() else return :sentences
+  first = words.first(line) else return :sentences
   match first.key {
     "team" => :heading(line[first.end..].trim_chars(around_a_name))
     "note" => :note
@@ -30,48 +30,68 @@ pub fn kind_of(line: Str) -> LineKind {
 
 const around_a_name = ascii_set(" \t\r:.")
 
-data Section { name: Text, start: Size, sentences: List<Sentence> = [] }
+// A team that's in `earlier` with the same text isn't traced again, which keeps typing quick in a
+// long plan. `earlier` has to be a result for the same map.
+pub fn teams_of(town: City, text: Str, earlier: [Team] = []) -> List<Team> {
+  var known = Map<Text, Size>()
+  for index, team in earlier { known[team.text] = index }
 
-pub fn teams_of(town: City, text: Str) -> List<Team> {
-  var teams = List<Team>()
-  for section in take sections_of(town, text) {
-    Section { name, start, sentences } = take section
-    traced = Walk.of(town, sentences.map(sentence => sentence.move))
-    teams.push(Team { name, start, sentences, walk: traced })
-  }
-
-  teams
+  team_spans(text).map(((start, end)) => {
+    index = known.get(text[start..end]) else return Team.of(town, text[start..end], start)
+    moved(earlier[index], start)
+  })
 }
 
-fn sections_of(town: City, text: Str) -> List<Section> {
-  var sections = List<Section>(), start: Size = 0
+// Returns where each team's text starts and ends. Any words above the first heading are a team too.
+fn team_spans(text: Str) -> List<(Size, Size)> {
+  var starts = List<Size>(), offset: Size = 0
+  for line in text.split('\n') {
+    if kind_of(line) is :heading(_) or (starts.is_empty() and words.first(line) is not none) {
+      starts.push(offset)
+    }
+
+    offset += line.size + 1
+  }
+
+  List.filled_by(starts.size, index => (starts[index], starts.get(index + 1) else text.size))
+}
+
+fn Team.of(town: City, text: Str, start: Size) -> Team {
+  var name = "", sentences = List<Sentence>(), offset = start
   for line in text.split('\n') {
     match kind_of(line) {
-      :heading(name) => sections.push(Section { name, start })
-      :note => add(edit sections, Sentence {
+      :heading(heading) => name = heading
+      :note => sentences.push(Sentence {
         text: line.trim(),
-        start,
-        end: start + line.size,
+        start: offset,
+        end: offset + line.size,
         move: :note,
       })
       :sentences => for (from, to) in grammar.split_sentences(town, line) {
         move = grammar.parse(town, line[from..to])
-        add(edit sections, Sentence {
+        sentences.push(Sentence {
           text: line[from..to],
-          start: start + from,
-          end: start + to,
+          start: offset + from,
+          end: offset + to,
           move,
         })
       }
     }
 
-    start += line.size + 1
+    offset += line.size + 1
   }
 
-  sections
+  traced = Walk.of(town, sentences.map(sentence => sentence.move))
+  Team { name, text, start, sentences, walk: traced }
 }
 
-fn add(edit sections: List<Section>, take sentence: Sentence) {
-  if sections.is_empty() { sections.push(Section { name: "", start: 0 }) }
-  sections[sections.size - 1].sentences.push(sentence)
+fn moved(take team: Team, start: Size) -> Team {
+  shift = start - team.start
+  for edit sentence in team.sentences {
+    sentence.start += shift
+    sentence.end += shift
+  }
+
+  team.start = start
+  team
 }

@@ -52,3 +52,11 @@ test "a stop is explained" {
     == "Vee goes left in two ways here: left (northwest) and left (northeast)."
   expect ending("Start at Main and Ring") == "Main and Ring don't meet."
 }
+
+test "an earlier result doesn't change how a text is read" {
+  town = riverside()
+  west = "Team West\nStart at Alder and First facing north. Continue to Birch.\n"
+  earlier = teams_of(town, "Team East\n{west}")
+  text = "{west}Team East\nTurn around.\n{west}"
+  expect teams_of(town, text, earlier) == teams_of(town, text)
+}

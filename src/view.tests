@@ -124,6 +124,7 @@ test "after any keys, at any size, the coverage is that of the text" (
   for pick in picks {
     _ = desk.frame_after(some_keys[pick % some_keys.size])
     teams = plan.teams_of(desk.state.town.value, desk.state.text())
+    expect desk.state.teams.value == teams
     expect desk.state.statuses.value == coverage.statuses(29, teams)
   }
 }

@@ -20,6 +20,12 @@ pub fn split(text: Str) -> List<Word> {
   found
 }
 
+pub fn first(text: Str) -> Word? {
+  (skipped, rest) = unicode.split_prefix_where(text, is_separator)
+  (word, _) = unicode.split_prefix_where(rest, char => not is_separator(char))
+  if word.is_empty() { none } else { word_at(text, skipped.size, skipped.size + word.size) }
+}
+
 fn word_at(text: Str, start: Size, end: Size) -> Word {
   Word { key: unicode.name_key(text[start..end]), start, end }
 }
@@ -36,3 +42,7 @@ pub fn key(text: Str) -> Text { joined(split(text)) }
 expect key("  St. JOHN'S  (Café),") == "st john's café "
 expect key(" . ") == ""
 expect split("é b").map(word => (word.start, word.end)) == [(0, 2), (3, 4)]
+
+test "the first word is found without splitting the rest" (text: Text) {
+  expect first(text) == split(text).first()
+}
