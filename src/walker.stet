@@ -67,11 +67,35 @@ pub type Refusal =
   | no_clear_way
   | out_of_reach(StreetId, Goal)
 
+spec fn is_unbroken(town: City, steps: [Step]) -> Bool {
+  every index in 1..steps.size { can_follow(town, steps[index - 1], steps[index]) }
+}
+
+spec fn can_follow(town: City, step: Step, next: Step) -> Bool {
+  next.street == step.street
+    and town.corners.get(Int(step.to)) is some(corner)
+    and corner.exits.has(next)
+}
+
 pub fn follow(town: City, pose: Pose, move: Move) -> Leg {
   // Only a sentence that says to walk takes any steps, and it does so for the purpose that it
   // gives.
   claim if succeeds {
     if move is :walk(_, _, purpose) { result.purpose == purpose } else { result.steps.is_empty() }
+  }
+
+  // A walk sets off on its course, keeps to one street with no gap, and leaves the walker at the
+  // end of its last block, facing the way that they came in.
+  claim if succeeds and move is :walk(course, _, _) {
+    result.steps.size > 0
+      and result.steps[0] == choose_exit(town, pose, course)
+      and is_unbroken(town, result.steps)
+      and result.pose.corner() == result.steps[result.steps.size - 1].to
+      and result.pose.heading() == result.steps[result.steps.size - 1].arriving
+  }
+
+  claim if succeeds and move is :face(course) {
+    result.pose == :turned(choose_exit(town, pose, course))
   }
 
   match move {
@@ -96,8 +120,26 @@ fn find_corner(town: City, first: StreetId, second: StreetId) -> CornerId {
   }
 }
 
+spec fn is_turn(exit: Step, heading: Vector, side: Side, street: StreetId) -> Bool {
+  exit.street == street and side_of(heading, exit.leaving) == side
+}
+
 // Returns the first step on this course.
 pub fn choose_exit(town: City, pose: Pose, course: Course) -> Step {
+  // A turn works just when the street leaves this corner in one way on that side of the walker, and
+  // then that's the way it takes.
+  claim if course is :turn(side, street) {
+    if pose.corner() is some(here) and pose.heading() is some(heading) {
+      succeeds
+          == (town.corners[here].exits.count(exit => is_turn(exit, heading, side, street)) == 1)
+        and if succeeds {
+          town.corners[here].exits.has(result) and is_turn(result, heading, side, street)
+        }
+    } else {
+      fails
+    }
+  }
+
   corner = pose.corner() else fail Refusal.not_started
   exits = town.corners[corner].exits
   match course {
@@ -162,14 +204,21 @@ fn only_exit(exits: [Step], heading: Vector, side: Side) -> Step? {
 
 // A street is followed wherever it bends. Where it forks, it's only followed straight ahead.
 fn step_after(town: City, step: Step) -> Step? {
+  claim if result is some(next) { can_follow(town, step, next) }
+
   ways = town.exits_on(step.to, step.street).filter(exit => exit != step.reversed())
   if ways is [only] { only } else { only_exit(ways, step.arriving, :ahead) }
 }
 
 // Returns the steps along a street, until it ends, forks or comes back to a block that it has had.
 pub fn route_from(town: City, first: Step) -> List<Step> {
+  claim result.size > 0 and result[0] == first and is_unbroken(town, result)
+
   var route: List<Step> = [first], seen = Set.of([first.block]), latest = first
   while step_after(town, latest) is some(next) and not seen.has(next.block) {
+    invariant route.size > 0 and route[0] == first and route[route.size - 1] == latest
+    invariant is_unbroken(town, route)
+
     seen.add(next.block)
     route.push(next)
     latest = next
