@@ -12,10 +12,10 @@ import ./words
 const max_undo_bytes = 1 << 20
 
 // What the map shows.
-pub table Zoom | words: Str {
-  area         | "the team's area"
-  walker       | "around the walker"
-  whole_map    | "all streets"
+pub table Zoom | title: Str {
+  area         | "Map"
+  walker       | "Map around the walker"
+  whole_map    | "Map of all streets"
 }
 
 // Text that's being read in place of the editor.

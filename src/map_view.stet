@@ -152,7 +152,10 @@ fn draw_blocks(edit drawing: Sketch, view: Viewport, state: App) {
   }
 }
 
-// Names each street once: off its end if there's room, or else beside one of its blocks.
+// Where a street's name can go, best first. `at_the_edge` is where the street leaves the picture.
+type Placement = off_the_end | at_the_edge | beside
+
+// Names each street once, if there's room.
 fn draw_names(edit drawing: Sketch, view: Viewport, town: City) {
   nearby = town.blocks.filter(block => block.points.any(point => {
     dot = view.dot(point)
@@ -160,33 +163,39 @@ fn draw_names(edit drawing: Sketch, view: Viewport, town: City) {
   }))
 
   var named = Set<StreetId>()
-  for is_off_the_end in [true, false] {
+  for placement in Placement.all {
     for block in nearby {
       if named.has(block.street) { continue }
       name = town.street_name(block.street)
       width = tui.display_width(name)
       dots = block.points.map(point => view.dot(point))
       last = dots.size - 1
-      var spots = List<(Int, Int)>()
-      if is_off_the_end {
-        if town.exit_count(block.from, block.street) == 1 {
-          spots.append(spots_beyond(dots[0], dots[1], width))
+      spots = match placement {
+        :off_the_end => [(block.from, 0, 1), (block.to, last, last - 1)]
+          .filter(((corner, _, _)) => town.exit_count(corner, block.street) == 1)
+          .flat_map(((_, end, inner)) => spots_beyond(dots[end], dots[inner], width))
+        :at_the_edge => if last == 1 {
+          spots_at_edge(drawing.frame, dots[0], dots[1], width)
+        } else {
+          []
         }
-
-        if town.exit_count(block.to, block.street) == 1 {
-          spots.append(spots_beyond(dots[last], dots[last - 1], width))
-        }
-      } else {
-        spots = spots_beside(dots[last / 2], dots[(last + 1) / 2], width)
+        :beside => spots_beside(dots[last / 2], dots[(last + 1) / 2], width)
       }
 
       for (column, row) in spots {
-        if not drawing.label(column, row, name, Style {}) { continue }
+        if not drawing.label(column, row, name, placement is :at_the_edge) { continue }
         named.add(block.street)
         break
       }
     }
   }
+}
+
+fn spots_at_edge(frame: Frame, a: Dot, b: Dot, width: Int) -> List<(Int, Int)> {
+  if a.row() == b.row() and min(a.column(), b.column()) <= 0 { return [(0, a.row())] }
+  if a.column() != b.column() { return [] }
+  crossed = [0, frame.rows - 1].filter(row => min(a.row(), b.row()) <= row <= max(a.row(), b.row()))
+  crossed.map(row => (a.column() - width / 2, row))
 }
 
 // A name can stand in line with a level or upright street. One in line with a slant would mislead.

@@ -56,3 +56,17 @@ test "any zoom can be drawn at any size, on the widest map too" {
     }
   }
 }
+
+test "streets that run out of the picture are named at its edge" {
+  var text = "area Middle: 800,800 1100,1100\n"
+  for line in 0..20 {
+    text += "street Street {line}: {List.filled_by(20, x => "{x * 100},{line * 100}").join(" ")}\n"
+    text += "street Avenue {line}: {List.filled_by(20, y => "{line * 100},{y * 100}").join(" ")}\n"
+  }
+
+  var frame = Frame.new((50, 16))
+  draw(edit frame, App.new(town_of(text), "Team Middle"))
+  for line in 8..=11 {
+    expect frame.text().contains("Street {line}") and frame.text().contains("Avenue {line}")
+  }
+}

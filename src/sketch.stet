@@ -20,8 +20,12 @@ pub table Pen | level: Str | upright: Str | spacing: Int | spread: Int {
 
 const braille_bits: [[u8; 2]; 4] = [[0x01, 0x08], [0x02, 0x10], [0x04, 0x20], [0x40, 0x80]]
 
-// `cells` has the braille dots of each cell that has been drawn in, by column and row.
-pub type Sketch { pub readonly frame: Frame, cells: Map<(Int, Int), u8> = Map() }
+// A cell that has been drawn in. `bits` are its braille dots. It's part of the backdrop if it's
+// faint or in the top or bottom row, and isn't a label.
+data Cell { bits: u8 = 0, is_backdrop: Bool = false }
+
+// `cells` goes by column and row.
+pub type Sketch { pub readonly frame: Frame, cells: Map<(Int, Int), Cell> = Map() }
 
 pub fn Sketch.new(columns: Size, rows: Size) -> Sketch {
   Sketch { frame: Frame.new((columns, rows)) }
@@ -42,6 +46,23 @@ pub fn Sketch.path(edit self, dots: [Dot], pen: Pen, style: Style) {
     } else {
       @slant(a, b, pen, style)
     }
+
+    if index > 1 and elbow(dots[index - 2], a, b) is some(glyph) {
+      @mark(a.column(), a.row(), glyph, style)
+    }
+  }
+}
+
+// Returns the glyph for a square bend, or none for any other.
+fn elbow(before: Dot, bend: Dot, after: Dot) -> Text? {
+  (level, upright) = if before.y == bend.y { (before, after) } else { (after, before) }
+  if level.y != bend.y or upright.x != bend.x { return none }
+  match ((level.column() - bend.column()).sign(), (upright.row() - bend.row()).sign()) {
+    (1, 1) => "╭"
+    (-1, 1) => "╮"
+    (1, -1) => "╰"
+    (-1, -1) => "╯"
+    else => none
   }
 }
 
@@ -71,10 +92,11 @@ fn swapped_if(is_swapped: Bool, dot: Dot) -> Dot {
 
 fn Sketch.add_dot(edit self, dot: Dot, style: Style) {
   if not @shows(dot.column(), dot.row()) { return }
-  edit bits = @cells.get_or_insert((dot.column(), dot.row()), 0)
-  bits |= braille_bits[dot.y % 4][dot.x % 2]
+  place = (dot.column(), dot.row())
+  bits = (@cells.get(place)?.bits else 0) | braille_bits[dot.y % 4][dot.x % 2]
   pattern = Char.of(0x2800 + u32(bits)) else panic("every braille pattern is a character")
-  @frame.put(dot.column(), dot.row(), "{pattern}", style)
+  @mark(dot.column(), dot.row(), "{pattern}", style)
+  @cells[place].bits = bits
 }
 
 pub fn Sketch.shows(self, column: Int, row: Int) -> Bool {
@@ -83,19 +105,27 @@ pub fn Sketch.shows(self, column: Int, row: Int) -> Bool {
 
 pub fn Sketch.mark(edit self, column: Int, row: Int, glyph: Str, style: Style) {
   if not @shows(column, row) { return }
-  @cells[(column, row)] = 0
+  @cells[(column, row)] = Cell { is_backdrop: style.dim or row == 0 or row == @frame.rows - 1 }
   @frame.put(column, row, glyph, style)
 }
 
 // Writes the text only if all of it fits, with a blank cell on each side. Returns whether it did.
-pub fn Sketch.label(edit self, column: Int, row: Int, text: Str, style: Style) -> Bool {
+pub fn Sketch.label(
+  edit self,
+  column: Int,
+  row: Int,
+  text: Str,
+  covers_backdrop: Bool = false,
+) -> Bool {
   end = column + tui.display_width(text)
   if not @shows(column, row) or end > @frame.columns { return false }
   for each in column - 1..=end {
-    if @cells.has((each, row)) { return false }
+    if @cells.get((each, row)) is some(cell) and not (covers_backdrop and cell.is_backdrop) {
+      return false
+    }
   }
 
-  for each in column..end { @cells[(each, row)] = 0 }
-  @frame.put(column, row, text, style)
+  for each in column..end { @cells[(each, row)] = Cell {} }
+  @frame.put(column, row, text, Style {})
   true
 }

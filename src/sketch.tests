@@ -5,7 +5,7 @@ test "a path is drawn in box characters where it's straight, and in braille wher
     :thin,
     Style {},
   )
-  expect drawing.frame.text().lines() == ["──⠑⢄", "│   ⠑⢄", "│"]
+  expect drawing.frame.text().lines() == ["╭─⠑⢄", "│   ⠑⢄", "│"]
 }
 
 test "a line from far outside costs only what shows" {
@@ -16,9 +16,17 @@ test "a line from far outside costs only what shows" {
   expect drawing.frame.text().trim() == "═══"
 }
 
-test "a label never hides a line, or is cut off" {
+test "a label doesn't hide a line, and isn't cut off" {
   var drawing = Sketch.new(8, 1)
   drawing.mark(1, 0, "│", Style {})
-  expect not drawing.label(0, 0, "Oak", Style {}) and not drawing.label(6, 0, "Oak", Style {})
-  expect drawing.label(3, 0, "Oak", Style {}) and drawing.frame.text().trim() == "│ Oak"
+  expect not drawing.label(0, 0, "Oak") and not drawing.label(6, 0, "Oak")
+  expect drawing.label(3, 0, "Oak") and drawing.frame.text().trim() == "│ Oak"
+}
+
+test "a label may be allowed over a faint line, but never over another label" {
+  var drawing = Sketch.new(8, 4)
+  drawing.mark(1, 1, "│", Style { dim: true })
+  drawing.mark(1, 2, "│", Style {})
+  expect drawing.label(0, 1, "Oak", covers_backdrop: true)
+  expect not drawing.label(0, each(1, 2), "Elm", covers_backdrop: true)
 }

@@ -45,7 +45,7 @@ fn editor_screen(edit state: App) {
 
     ui.column(width: :fill, () => {
       ui.panel(
-        "Map: {state.zoom.words}",
+        state.zoom.title,
         height: :fill,
         () => ui.canvas((edit frame) => map_view.draw(edit frame, state)),
       )
@@ -97,7 +97,7 @@ fn missed_panel(state: App) {
   missed = blocks.filter(block => state.status(block) == :missed)
   shown = missed.first_items(if missed.size > list_rows { list_rows - 1 } else { list_rows })
   ui.panel(
-    "Missed in {area?.name else "all"}: {missed.size}",
+    "Missed in {area?.name else "the whole map"}: {missed.size}",
     height: :fixed(list_rows + 2),
     () => {
       for block in shown { ui.label(town.block_name(block)) }
