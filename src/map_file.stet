@@ -17,6 +17,7 @@ pub table Problem | message: Str {
   too_few_points  | "it takes at least two points"
   repeated_point  | "a point comes twice in a row"
   repeated_area   | "there's already an area with this name"
+  empty_area      | "this area has no blocks in it"
   overlap         | "this street runs on top of another, or of itself"
   cut_off         | "this street meets no other; streets meet only where both list the same point"
   no_streets      | "the map has no streets"
@@ -38,7 +39,7 @@ fn Segment.other_end(self, point: Point) -> Point {
 // The streets as they're drawn, before they're cut into blocks.
 type Drawing { segments: List<Segment> = [], segments_at: Map<Point, List<Size>> = Map() }
 
-data Outline { name: Text, points: List<Point> }
+data Outline { name: Text, points: List<Point>, line_number: Int }
 
 type Reader {
   town: City,
@@ -61,7 +62,13 @@ pub fn parse(text: Str) -> City {
 
   var town = take reader.town
   reader.drawing.cut_into_blocks(edit town)
-  for _, outline in reader.outlines { town.add_area(outline.name, outline.points) }
+  for _, outline in reader.outlines {
+    town.add_area(outline.name, outline.points)
+    if town.areas[town.areas.size - 1].blocks.is_empty() {
+      fail Error { line_number: outline.line_number, problem: :empty_area }
+    }
+  }
+
   town
 }
 
@@ -78,7 +85,11 @@ fn Reader.read_line(edit self, line: Str, line_number: Int) {
   var points = List<Point>()
   for word in listed.words() { points.push(parse_point(word) else fail Problem.bad_point) }
   if points.size < 2 { fail Problem.too_few_points }
-  if keyword == "street" { @add_street(name, points, line_number) } else { @add_area(name, points) }
+  if keyword == "street" {
+    @add_street(name, points, line_number)
+  } else {
+    @add_area(name, points, line_number)
+  }
 }
 
 fn Reader.read_units(edit self, name: Str) {
@@ -100,14 +111,14 @@ fn Reader.add_street(edit self, name: Str, points: [Point], line_number: Int) {
   }
 }
 
-fn Reader.add_area(edit self, name: Str, listed: [Point]) {
+fn Reader.add_area(edit self, name: Str, listed: [Point], line_number: Int) {
   if @outlines.has(words.key(name)) { fail Problem.repeated_area }
   points: List<Point> = match listed {
     [a, b] => [a, Point { x: b.x, y: a.y }, b, Point { x: a.x, y: b.y }]
     else => listed
   }
 
-  @outlines[words.key(name)] = Outline { name, points }
+  @outlines[words.key(name)] = Outline { name, points, line_number }
 }
 
 fn Drawing.add(edit self, segment: Segment) {

@@ -44,6 +44,7 @@ test "a mistake is reported with its line" {
     ("street C: 0,0", :too_few_points),
     ("street C: 0,0 0,0", :repeated_point),
     ("area z: 0,0 1,1", :repeated_area),
+    ("area Y: 50,50 60,60", :empty_area),
     ("street C: 0,0 4,0", :overlap),
     ("street A: 20,20 30,30", :cut_off),
     ("street C: 20,20 30,30 30,20 20,20", :cut_off),
