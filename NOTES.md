@@ -13,3 +13,19 @@
 5. The editor completes only streets that can be reached from there.
 6. The distance printed beside a sentence is the length of the blocks that it walks.
 7. What the coordinator typed is never lost without a word.
+
+## Other rules
+- A street within about 27 degrees of the walker's line is straight ahead or behind, and can't be turned onto. "Continue on" takes the first, and "Head" takes a hairpin.
+- "Head north" takes the street's branch that's nearest to north and within 45 degrees of it. It's refused if another is within about 6 degrees of being as near.
+- A sentence that could mean two things stops the trace, as does one that can't be read. So a walk can't start at two streets that meet more than once.
+- "Continue to" follows the street around its bends, and stops at the first corner with the named street. Where the street forks it only goes straight ahead, and it never walks a block twice. If it can't get there, none of it counts.
+- A team may have a second "Start at", as after a drive, but that doesn't revive a trace that has stopped.
+- Two headings with one name are two teams that share an area. Sentences above the first heading are an unnamed team.
+- The drawn walk includes the sentence that the caret is in. The totals and the missed list are for the whole text, wherever the caret is.
+- A printed page leaves out the sentences after one that stops the trace, and says that it's incomplete.
+- A block is in an area if its middle point, or the spot halfway between its two middle points, is inside or on the edge. One that's in no area is still reported.
+- Each block's length is rounded to a whole unit, and longer distances are sums of those.
+- Names match whatever their case, and whatever periods, commas, colons, semicolons or parentheses they have. They can't be shortened.
+- A map is refused if a street is joined to no other, two stretches leave a point in exactly one direction, an area has no blocks, or a street is called "The End" or "The Fork". A line that begins with # is a comment.
+- Changes are saved every two seconds and at exit. If another program has changed the file, it isn't overwritten until Ctrl-O. Text that can't be saved at exit is printed, and the exit code is 1.
+- The printout replaces an earlier one, but never the map or the directions.
