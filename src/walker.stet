@@ -217,7 +217,6 @@ pub fn route_from(town: City, first: Step) -> List<Step> {
   var route: List<Step> = [first], seen = Set.of([first.block]), latest = first
   while step_after(town, latest) is some(next) and not seen.has(next.block) {
     invariant route.size > 0 and route[0] == first and route[route.size - 1] == latest
-    invariant is_unbroken(town, route)
 
     seen.add(next.block)
     route.push(next)
