@@ -62,6 +62,55 @@ pub proof fn quarter_turns_are_left_and_right(heading: Vector) {
   claim side_of(heading, Vector { x: heading.y, y: -heading.x }) == :right
 }
 
+// Says that `way` points at the spot that a walker reaches by some paces forward and then some to
+// their left, which is a quarter turn counterclockwise. Paces back or to the right are negative.
+spec fn points_at(heading: Vector, way: Vector, forward: Int, leftward: Int, scale: Int) -> Bool {
+  scale > 0
+    and scale * way.x == forward * heading.x - leftward * heading.y
+    and scale * way.y == forward * heading.y + leftward * heading.x
+}
+
+// Whatever the heading and however a street slants, its side depends only on those paces.
+pub proof fn sides_are_the_walkers_own(
+  heading: Vector,
+  way: Vector,
+  forward: Int,
+  leftward: Int,
+  scale: Int,
+) {
+  require heading.x != 0 or heading.y != 0
+  require forward != 0 or leftward != 0
+  require points_at(heading, way, forward, leftward, scale)
+
+  claim match side_of(heading, way) {
+    :left => 2 * leftward > forward.abs()
+    :right => -2 * leftward > forward.abs()
+    :ahead => forward >= 2 * leftward.abs()
+    :behind => -forward >= 2 * leftward.abs()
+  }
+
+  square = dot(heading, heading)
+  prove square > 0
+  prove scale * dot(heading, way) == forward * square
+  prove scale * cross(heading, way) == leftward * square
+  same_sign(scale, dot(heading, way), square, forward)
+  same_sign(scale, dot(heading, way) + 2 * cross(heading, way), square, forward + 2 * leftward)
+  same_sign(scale, dot(heading, way) - 2 * cross(heading, way), square, forward - 2 * leftward)
+}
+
+proof fn same_sign(a_scale: Int, a: Int, b_scale: Int, b: Int) {
+  require a_scale > 0 and b_scale > 0 and a_scale * a == b_scale * b
+
+  claim (a > 0) == (b > 0) and (a < 0) == (b < 0)
+}
+
+// There are such paces for every heading and way, so the rule above leaves no street out.
+pub proof fn every_way_can_be_paced(heading: Vector, way: Vector) {
+  require heading.x != 0 or heading.y != 0
+
+  claim points_at(heading, way, dot(heading, way), cross(heading, way), dot(heading, heading))
+}
+
 // What's on the left going one way is on the right coming back.
 pub proof fn turning_around_swaps_sides(heading: Vector, way: Vector) {
   claim (side_of(heading, way) == :left) == (side_of(heading.reversed(), way) == :right)
@@ -87,6 +136,17 @@ pub fn Compass.angle_to(self, way: Vector) -> F64 {
 
 // Returns whether `way` is within 45 degrees of this point of the compass.
 pub fn Compass.describes(self, way: Vector) -> Bool {
+  claim result == match self {
+    :north => way.y >= way.x.abs()
+    :east => way.x >= way.y.abs()
+    :south => -way.y >= way.x.abs()
+    :west => -way.x >= way.y.abs()
+    :northeast => way.x >= 0 and way.y >= 0
+    :southeast => way.x >= 0 and way.y <= 0
+    :southwest => way.x <= 0 and way.y <= 0
+    :northwest => way.x <= 0 and way.y >= 0
+  }
+
   cross(@vector(), way).abs() <= dot(@vector(), way)
 }
 
