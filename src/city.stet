@@ -53,6 +53,69 @@ pub type City {
   corners_by_point: Map<Point, CornerId> = Map(),
   areas_by_key: Map<Text, Size> = Map(),
 }
+  // Every exit leaves its own corner along a block, with the headings of that block's points.
+  claim every id, corner in @corners {
+    every exit in corner.exits { Int(exit.from) == id and is_along_block(@blocks, exit) }
+  }
+
+  // A block runs between the points of its two corners, and can be walked from either of them.
+  claim every id, block in @blocks { is_joined(@corners, id, block) }
+
+  // A street lists just the corners that it leaves, once each.
+  claim every id, street in @streets { lists_its_corners(@corners, id, street) }
+  claim every block in @blocks { Int(block.street) < @streets.size }
+
+  // No two corners are at one point.
+  claim every id, corner in @corners {
+    @corners_by_point.get(corner.point) is some(found) and Int(found) == id
+  }
+  claim every point, id in @corners_by_point { @corners.get(Int(id))?.point == point }
+
+spec fn is_way(way: Vector, from: Point, to: Point) -> Bool {
+  way.x == to.x - from.x and way.y == to.y - from.y
+}
+
+spec fn goes_forward(block: Block, step: Step) -> Bool {
+  last = block.points.size - 1
+  last >= 1
+    and (step.from, step.to) == (block.from, block.to)
+    and is_way(step.leaving, block.points[0], block.points[1])
+    and is_way(step.arriving, block.points[last - 1], block.points[last])
+}
+
+spec fn goes_backward(block: Block, step: Step) -> Bool {
+  last = block.points.size - 1
+  last >= 1
+    and (step.from, step.to) == (block.to, block.from)
+    and is_way(step.leaving, block.points[last], block.points[last - 1])
+    and is_way(step.arriving, block.points[1], block.points[0])
+}
+
+pub spec fn is_along_block(blocks: [Block], step: Step) -> Bool {
+  blocks.get(Int(step.block)) is some(block)
+    and step.street == block.street
+    and (goes_forward(block, step) or goes_backward(block, step))
+}
+
+spec fn is_joined(corners: [Corner], id: Int, block: Block) -> Bool {
+  corners.get(Int(block.from)) is some(first)
+    and corners.get(Int(block.to)) is some(last)
+    and block.points.first() == first.point
+    and block.points.last() == last.point
+    and (any exit in first.exits { Int(exit.block) == id and goes_forward(block, exit) })
+    and any exit in last.exits { Int(exit.block) == id and goes_backward(block, exit) }
+}
+
+pub spec fn is_on(corners: [Corner], corner: CornerId, street: Int) -> Bool {
+  corners.get(Int(corner)) is some(place) and any exit in place.exits { Int(exit.street) == street }
+}
+
+spec fn lists_its_corners(corners: [Corner], id: Int, street: Street) -> Bool {
+  (every corner: CornerId { street.corners.has(corner) == is_on(corners, corner, id) })
+    and every j in 0..street.corners.size {
+      every i in 0..j { street.corners[i] != street.corners[j] }
+    }
+}
 
 pub fn City.new() -> City { City {} }
 
@@ -127,6 +190,9 @@ pub fn City.add_street(edit self, name: Str) -> StreetId {
 }
 
 fn City.add_corner(edit self, point: Point) -> CornerId {
+  claim @corners.get(Int(result))?.point == point and (old @corners).is_prefix_of(@corners)
+  claim @blocks == old @blocks and @streets == old @streets
+
   if @corners_by_point.get(point) is some(corner) { return corner }
   @corners.push(Corner { point })
   added = CornerId.at(@corners, @corners.size - 1)
@@ -137,6 +203,10 @@ fn City.add_corner(edit self, point: Point) -> CornerId {
 // The first and last points are the block's corners, and any others are bends.
 pub fn City.add_block(edit self, street: StreetId, points: [Point]) {
   require points.size >= 2
+
+  claim @blocks.size == (old @blocks).size + 1 and @blocks[..@blocks.size - 1] == old @blocks
+  claim @blocks.last() is some(added)
+    and (added.street, added.points, added.length) == (street, points, length_along(points))
 
   last = points.size - 1
   from = @add_corner(points[0])
@@ -151,10 +221,28 @@ pub fn City.add_block(edit self, street: StreetId, points: [Point]) {
     arriving: points[last - 1].to(points[last]),
   }
 
-  for step in [forward, forward.reversed()] {
-    @corners[step.from].exits.push(step)
-    @streets[street].corners.push_unique(step.from)
+  prove goes_forward(@blocks[@blocks.size - 1], forward)
+  prove goes_backward(@blocks[@blocks.size - 1], forward.reversed())
+  add_exit(edit @corners, edit @streets, forward)
+  add_exit(edit @corners, edit @streets, forward.reversed())
+  prove @corners[from].exits.has(forward) and @corners[to].exits.has(forward.reversed())
+  prove is_joined(@corners, @blocks.size - 1, @blocks[@blocks.size - 1])
+}
+
+fn add_exit(edit corners: List<Corner>, edit streets: List<Street>, step: Step) {
+  proved require every id, street in streets { lists_its_corners(corners, id, street) }
+
+  claim corners.size == (old corners).size and streets.size == (old streets).size
+  claim Int(step.from) < corners.size and Int(step.street) < streets.size
+  claim every id, corner in corners {
+    corner.point == (old corners)[id].point
+      and corner.exits == (old corners)[id].exits + if id == Int(step.from) { [step] } else { [] }
   }
+
+  claim every id, street in streets { lists_its_corners(corners, id, street) }
+
+  corners[Int(step.from)].exits.push(step)
+  streets[Int(step.street)].corners.push_unique(step.from)
 }
 
 // Each block is rounded once, here, so that printed distances always add up.

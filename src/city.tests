@@ -25,3 +25,22 @@ test "a street is found whatever its case" {
   var town = hook_town()
   expect town.add_street("MAIN") == town.find_street(words.key("main")) and town.streets.size == 2
 }
+
+type Near = Int where -10_000 <= it <= 10_000
+
+test "a block's length is the nearest whole number to the sum of its pieces" (
+  first: (Near, Near),
+  bends: List<(Near, Near)>,
+  last: (Near, Near),
+) {
+  points = ([first] + bends + [last]).map(((x, y)) => Point { x, y })
+
+  // Each piece is measured in hundred-thousandths and rounded down, with no floats.
+  var least = 0
+  for index in 1..points.size {
+    (east, north) = (points[index].x - points[index - 1].x, points[index].y - points[index - 1].y)
+    least += ((east * east + north * north) * 10_000_000_000).isqrt()
+  }
+
+  expect least - 50_000 <= length_along(points) * 100_000 <= least + points.size + 50_000
+}
