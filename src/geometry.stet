@@ -130,9 +130,7 @@ pub table Compass | x: Offset | y: Offset | arrow: Str {
 pub fn Compass.vector(self) -> Vector { Vector { x: @x, y: @y } }
 
 // Returns the angle between this point of the compass and `way`, in radians.
-pub fn Compass.angle_to(self, way: Vector) -> F64 {
-  F64(cross(@vector(), way).abs()).atan2(F64(dot(@vector(), way)))
-}
+fn Compass.angle_to(self, way: Vector) -> F64 { F64(@drift(way)).atan2(F64(@gain(way))) }
 
 // Returns whether `way` is within 45 degrees of this point of the compass.
 pub fn Compass.describes(self, way: Vector) -> Bool {
@@ -147,8 +145,28 @@ pub fn Compass.describes(self, way: Vector) -> Bool {
     :northwest => way.x <= 0 and way.y >= 0
   }
 
-  cross(@vector(), way).abs() <= dot(@vector(), way)
+  @drift(way) <= @gain(way)
 }
+
+// The tangent of a tenth of a radian, which is about 6 degrees, in billionths.
+const min_slope_between_ways = 100_334_672
+
+// Of two ways that this point of the compass describes, returns whether the first is nearer to it
+// by enough for a walker to tell.
+pub fn Compass.is_plainly_nearer(self, way: Vector, other: Vector) -> Bool {
+  // The nearer way is the one that drifts less to either side for each unit that it gains.
+  claim if result and @describes(way) and @describes(other) {
+    @drift(way) * @gain(other) < @drift(other) * @gain(way)
+  }
+
+  sine = i128(@drift(other)) * @gain(way) - i128(@drift(way)) * @gain(other)
+  cosine = i128(@gain(way)) * @gain(other) + i128(@drift(way)) * @drift(other)
+  sine * 1_000_000_000 > cosine * min_slope_between_ways
+}
+
+// These say how far `way` goes in this direction, and how far to either side of it.
+fn Compass.gain(self, way: Vector) -> Int { dot(@vector(), way) }
+fn Compass.drift(self, way: Vector) -> Int { cross(@vector(), way).abs() }
 
 pub fn Compass.nearest(way: Vector) -> Compass {
   Compass.all.min_by(compass => compass.angle_to(way)) else panic("the compass has points")

@@ -28,3 +28,22 @@ test "an L-shaped outline holds its edges and not its notch" {
   expect encloses_midpoint(outline, spot, spot)
     == (0 <= spot.x <= 4 and 0 <= spot.y <= 4 and (spot.x <= 2 or spot.y <= 2))
 }
+
+test "a way is plainly nearer when it's nearer by a tenth of a radian" (
+  way: Vector,
+  other: Vector,
+) {
+  if way == Vector { x: 0, y: 0 } or other == Vector { x: 0, y: 0 } { return }
+  for compass in Compass.all {
+    if not (compass.describes(way) and compass.describes(other)) { continue }
+    gap = compass.angle_to(other) - compass.angle_to(way)
+    expect compass.is_plainly_nearer(way, other) == (gap >= 0.1) or (gap - 0.1).abs() < 1e-9
+  }
+}
+
+test "5.72 degrees isn't plainly nearer, and 5.74 is" {
+  north = Compass.north.vector()
+  side = each(-1, 1)
+  expect not Compass.north.is_plainly_nearer(north, Vector { x: side * 1002, y: 10_000 })
+  expect Compass.north.is_plainly_nearer(north, Vector { x: side * 1005, y: 10_000 })
+}

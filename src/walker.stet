@@ -165,19 +165,14 @@ fn exit_to_side(exits: [Step], heading: Vector?, side: Side, street: StreetId) -
 fn exit_by_compass(exits: [Step], compass: Compass, street: StreetId) -> Step {
   if not exits.any(exit => exit.street == street) { fail Refusal.not_here(street) }
   ways = exits.filter(exit => exit.street == street and compass.describes(exit.leaving))
-  match ways.sorted_by(exit => compass.angle_to(exit.leaving)) {
-    [] => fail Refusal.wrong_way(street, compass.name)
-    // A walker can't measure angles, so the nearest way has to be the plain choice.
-    [best, next, ..]
-        if compass.angle_to(next.leaving) - compass.angle_to(best.leaving)
-          < min_angle_between_ways => {
-      fail Refusal.two_ways(street, compass.name)
-    }
-    [best, ..] => best
-  }
-}
+  if ways.is_empty() { fail Refusal.wrong_way(street, compass.name) }
 
-const min_angle_between_ways = 0.1  // In radians. It's about 6 degrees.
+  // A walker can't measure angles, so the nearest way has to be the plain choice. It's then the
+  // only one that it isn't plainly nearer than.
+  ways.first_where(
+    way => ways.count(other => not compass.is_plainly_nearer(way.leaving, other.leaving)) == 1
+  ) else fail Refusal.two_ways(street, compass.name)
+}
 
 fn way_onward(town: City, pose: Pose) -> Step? {
   match pose {

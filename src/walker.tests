@@ -80,3 +80,14 @@ test "at a fork the walker needs a side, or can turn around" {
     == ["Lollipop from its fork to its fork"]
   expect walked(town, pose, :around, :end) == ["Lollipop from Main to its fork"]
 }
+
+test "of two branches that go north, \"Head north\" takes the plainly nearer" {
+  (east, west) = each((10, -50), (50, -10), (30, -35))
+  town = fixtures.town_of("street Main: 0,0 100,0\nstreet Vee: {east},100 0,0 {west},100")
+  (pose, north) = (start(town, "Main", "Vee", none), Course.head(:north, street(town, "Vee")))
+  if east == 30 {
+    expect choose_exit(town, pose, north) fails :two_ways(..)
+  } else {
+    expect choose_exit(town, pose, north).leaving.x.abs() == 10
+  }
+}
