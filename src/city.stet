@@ -25,6 +25,10 @@ pub data Step {
 }
 
 pub fn Step.reversed(self) -> Step {
+  claim (result.block, result.street, result.from, result.to) == (@block, @street, @to, @from)
+  claim (result.leaving.x, result.leaving.y) == (-@arriving.x, -@arriving.y)
+  claim (result.arriving.x, result.arriving.y) == (-@leaving.x, -@leaving.y)
+
   Step {
     ..self,
     from: @to,
@@ -112,9 +116,13 @@ pub spec fn is_on(corners: [Corner], corner: CornerId, street: Int) -> Bool {
 
 spec fn lists_its_corners(corners: [Corner], id: Int, street: Street) -> Bool {
   (every corner: CornerId { street.corners.has(corner) == is_on(corners, corner, id) })
-    and every j in 0..street.corners.size {
-      every i in 0..j { street.corners[i] != street.corners[j] }
-    }
+    and has_no_repeats(street.corners)
+}
+
+spec fn has_no_repeats(corners: [CornerId]) -> Bool {
+  every j in 0..corners.size {
+    every i in 0..j { corners[i] != corners[j] }
+  }
 }
 
 pub fn City.new() -> City { City {} }
@@ -150,6 +158,15 @@ pub fn City.cross_streets(self, corner: CornerId, street: StreetId) -> List<Stre
 }
 
 pub fn City.meeting_corners(self, first: StreetId, second: StreetId) -> List<CornerId> {
+  claim every corner: CornerId {
+    result.has(corner)
+      == (first != second
+        and is_on(@corners, corner, Int(first))
+        and is_on(@corners, corner, Int(second)))
+  }
+
+  claim has_no_repeats(result)
+
   @streets[first].corners.filter(corner => first != second and @exit_count(corner, second) > 0)
 }
 

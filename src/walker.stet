@@ -1,6 +1,7 @@
 // One walker: where they stand, and what one sentence of directions makes them do.
 import ./city { City, CornerId, Step, StreetId }
 import ./geometry { Compass, Side, Vector, side_of }
+import ./meaning
 
 // Which way to leave a corner.
 pub type Course =
@@ -98,6 +99,21 @@ pub fn follow(town: City, pose: Pose, move: Move) -> Leg {
     result.pose == :turned(choose_exit(town, pose, course))
   }
 
+  // A start works just when its streets meet at one corner, and puts the walker there.
+  claim if move is :start(first, second, facing) {
+    if succeeds {
+      result.pose is :started(corner, faced)
+        and faced == facing
+        and meaning.meet_only_at(town, corner, first, second)
+    } else {
+      every corner: CornerId { not meaning.meet_only_at(town, corner, first, second) }
+    }
+  }
+
+  claim if move is :face(course) { succeeds == (choose_exit(town, pose, course) succeeds) }
+  claim if move is :note { succeeds and result.pose == pose }
+  claim if move is :unreadable(_) { fails }
+
   match move {
     :unreadable(reason) => fail Refusal.unreadable(reason)
     :note => Leg { pose }
@@ -113,7 +129,17 @@ pub fn follow(town: City, pose: Pose, move: Move) -> Leg {
 }
 
 fn find_corner(town: City, first: StreetId, second: StreetId) -> CornerId {
-  match town.meeting_corners(first, second) {
+  claim if succeeds { meaning.meet_only_at(town, result, first, second) }
+  claim if fails {
+    every corner: CornerId { not meaning.meet_only_at(town, corner, first, second) }
+  }
+
+  corners = town.meeting_corners(first, second)
+  prove if corners.size > 1 {
+    corners[0] != corners[1] and corners.has(corners[0]) and corners.has(corners[1])
+  }
+
+  match corners {
     [] => fail Refusal.never_meet(first, second)
     [corner] => corner
     else => fail Refusal.meet_again(first, second)
@@ -126,6 +152,11 @@ spec fn is_turn(exit: Step, heading: Vector, side: Side, street: StreetId) -> Bo
 
 // Returns the first step on this course.
 pub fn choose_exit(town: City, pose: Pose, course: Course) -> Step {
+  // Every course takes the way that it means, and is refused only if it means none.
+  claim every exit: Step {
+    meaning.sets_off(town, pose, course, exit) == (succeeds and result == exit)
+  }
+
   // A turn works just when the street leaves this corner in one way on that side of the walker, and
   // then that's the way it takes.
   claim if course is :turn(side, street) {
@@ -153,6 +184,11 @@ pub fn choose_exit(town: City, pose: Pose, course: Course) -> Step {
 }
 
 fn exit_to_side(exits: [Step], heading: Vector?, side: Side, street: StreetId) -> Step {
+  claim every exit: Step {
+    (heading is some(facing) and meaning.is_only_way_on(exits, street, facing, side, exit))
+      == (succeeds and result == exit)
+  }
+
   if not exits.any(exit => exit.street == street) { fail Refusal.not_here(street) }
   facing = heading else fail Refusal.no_heading
   match exits.filter(exit => exit.street == street and side_of(facing, exit.leaving) == side) {
@@ -163,18 +199,33 @@ fn exit_to_side(exits: [Step], heading: Vector?, side: Side, street: StreetId) -
 }
 
 fn exit_by_compass(exits: [Step], compass: Compass, street: StreetId) -> Step {
+  claim every exit: Step {
+    meaning.is_nearest_way(exits, street, compass, exit) == (succeeds and result == exit)
+  }
+
   if not exits.any(exit => exit.street == street) { fail Refusal.not_here(street) }
   ways = exits.filter(exit => exit.street == street and compass.describes(exit.leaving))
+  proof meaning.one_way_is_nearest(exits, street, compass)
+  prove every way in exits {
+    meaning.is_nearest_way(exits, street, compass, way)
+      == (ways.has(way) and is_plain_choice(ways, compass, way))
+  }
+
   if ways.is_empty() { fail Refusal.wrong_way(street, compass.name) }
 
-  // A walker can't measure angles, so the nearest way has to be the plain choice. It's then the
-  // only one that it isn't plainly nearer than.
-  ways.first_where(
-    way => ways.count(other => not compass.is_plainly_nearer(way.leaving, other.leaving)) == 1
-  ) else fail Refusal.two_ways(street, compass.name)
+  // A walker can't measure angles, so the nearest way has to be the plain choice.
+  ways.first_where(way => is_plain_choice(ways, compass, way))
+    else fail Refusal.two_ways(street, compass.name)
+}
+
+// No way is plainly nearer than itself, so that has to be the only one that rivals it.
+fn is_plain_choice(ways: [Step], compass: Compass, way: Step) -> Bool {
+  ways.count(other => not compass.is_plainly_nearer(way.leaving, other.leaving)) == 1
 }
 
 fn way_onward(town: City, pose: Pose) -> Step? {
+  claim every exit: Step { meaning.goes_onward(town, pose, exit) == (result == exit) }
+
   match pose {
     :nowhere => none
     :started(corner, _) => only_exit(town.corners[corner].exits, try pose.heading(), :ahead)
@@ -184,6 +235,8 @@ fn way_onward(town: City, pose: Pose) -> Step? {
 }
 
 fn way_back(town: City, pose: Pose) -> Step? {
+  claim every exit: Step { meaning.goes_back(town, pose, exit) == (result == exit) }
+
   match pose {
     :nowhere => none
     :started(corner, _) => only_exit(town.corners[corner].exits, try pose.heading(), :behind)
@@ -193,6 +246,10 @@ fn way_back(town: City, pose: Pose) -> Step? {
 }
 
 fn only_exit(exits: [Step], heading: Vector, side: Side) -> Step? {
+  claim every exit: Step {
+    meaning.is_only_way(exits, heading, side, exit) == (result == exit)
+  }
+
   [only] = exits.filter(exit => side_of(heading, exit.leaving) == side) else return none
   only
 }
@@ -200,8 +257,10 @@ fn only_exit(exits: [Step], heading: Vector, side: Side) -> Step? {
 // A street is followed wherever it bends. Where it forks, it's only followed straight ahead.
 fn step_after(town: City, step: Step) -> Step? {
   claim if result is some(next) { can_follow(town, step, next) }
+  claim every next: Step { meaning.leads_to(town, step, next) == (result == next) }
 
   ways = town.exits_on(step.to, step.street).filter(exit => exit != step.reversed())
+  prove ways == meaning.ways_on(town, step)
   if ways is [only] { only } else { only_exit(ways, step.arriving, :ahead) }
 }
 
