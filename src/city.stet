@@ -149,6 +149,10 @@ pub fn City.exit_count(self, corner: CornerId, street: StreetId) -> Int {
 
 // Returns the other streets that `street` meets at this corner.
 pub fn City.cross_streets(self, corner: CornerId, street: StreetId) -> List<StreetId> {
+  claim every other: StreetId {
+    result.has(other) == (other != street and is_on(@corners, corner, Int(other)))
+  }
+
   var found = List<StreetId>()
   for exit in @corners[corner].exits {
     if exit.street != street { found.push_unique(exit.street) }

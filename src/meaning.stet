@@ -2,7 +2,7 @@
 // from the walker's code on purpose, so that one slip can't change both.
 import ./city { City, CornerId, Step, StreetId }
 import ./geometry { Compass, Side, Vector, side_of }
-import ./walker { Course, Pose }
+import ./walker { Course, Goal, Pose }
 
 pub spec fn exits_at(town: City, corner: CornerId) -> [Step] {
   place = town.corners.get(Int(corner)) else return []
@@ -130,5 +130,58 @@ pub spec fn sets_off(town: City, pose: Pose, course: Course, exit: Step) -> Bool
     }
     :head(compass, street) => pose.corner() is some(corner)
       and is_nearest_way(exits_at(town, corner), street, compass, exit)
+  }
+}
+
+// Says that someone who has taken `step` is at the goal.
+pub spec fn is_at(town: City, step: Step, goal: Goal) -> Bool {
+  branches = exits_at(town, step.to).count(exit => exit.street == step.street)
+  match goal {
+    :street(other) => other != step.street and city.is_on(town.corners, step.to, Int(other))
+    :end => branches == 1
+    :fork => branches >= 3
+  }
+}
+
+// Says that these steps keep to a street from `first` on, and have no block twice.
+pub spec fn is_route(town: City, first: Step, steps: [Step]) -> Bool {
+  steps.size > 0
+    and steps[0] == first
+    and (every i in 1..steps.size { leads_to(town, steps[i - 1], steps[i]) })
+    and every j in 0..steps.size {
+      every i in 0..j { steps[i].block != steps[j].block }
+    }
+}
+
+// "Continue to" means the route that ends at the goal, and hasn't been there before.
+pub spec fn is_route_to(town: City, first: Step, goal: Goal, steps: [Step]) -> Bool {
+  is_route(town, first, steps)
+    and is_at(town, steps[steps.size - 1], goal)
+    and every i in 0..steps.size - 1 { not is_at(town, steps[i], goal) }
+}
+
+// Says that a route can't go on without walking one of its blocks again.
+pub spec fn is_whole_route(town: City, first: Step, route: [Step]) -> Bool {
+  is_route(town, first, route) and every next: Step {
+    if leads_to(town, route[route.size - 1], next) {
+      any step in route { step.block == next.block }
+    }
+  }
+}
+
+// A street can be followed in only one way.
+pub proof fn begins_the_whole_route(town: City, first: Step, steps: [Step], route: [Step]) {
+  require is_route(town, first, steps), is_whole_route(town, first, route)
+  decreases steps.size
+
+  claim steps.size <= route.size and steps == route[..steps.size]
+
+  if steps.size > 1 {
+    last = steps.size - 1
+    begins_the_whole_route(town, first, steps[..last], route)
+    prove leads_to(town, route[last - 1], steps[last])
+    prove last < route.size
+    prove leads_to(town, route[last - 1], route[last])
+    prove steps[last] == route[last]
   }
 }

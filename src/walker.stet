@@ -1,5 +1,5 @@
 // One walker: where they stand, and what one sentence of directions makes them do.
-import ./city { City, CornerId, Step, StreetId }
+import ./city { BlockId, City, CornerId, Step, StreetId }
 import ./geometry { Compass, Side, Vector, side_of }
 import ./meaning
 
@@ -93,6 +93,21 @@ pub fn follow(town: City, pose: Pose, move: Move) -> Leg {
       and is_unbroken(town, result.steps)
       and result.pose.corner() == result.steps[result.steps.size - 1].to
       and result.pose.heading() == result.steps[result.steps.size - 1].arriving
+  }
+
+  // It stops at the first corner that's its goal, and is refused only if no route leads there.
+  claim if move is :walk(course, goal, _) {
+    if succeeds {
+      meaning.sets_off(town, pose, course, result.steps[0])
+        and meaning.is_route_to(town, result.steps[0], goal, result.steps)
+        and result.pose == :arrived(result.steps[result.steps.size - 1])
+    } else {
+      every first: Step {
+        if meaning.sets_off(town, pose, course, first) {
+          every steps: List<Step> { not meaning.is_route_to(town, first, goal, steps) }
+        }
+      }
+    }
   }
 
   claim if succeeds and move is :face(course) {
@@ -267,10 +282,15 @@ fn step_after(town: City, step: Step) -> Step? {
 // Returns the steps along a street, until it ends, forks or comes back to a block that it has had.
 pub fn route_from(town: City, first: Step) -> List<Step> {
   claim result.size > 0 and result[0] == first and is_unbroken(town, result)
+  claim meaning.is_whole_route(town, first, result)
 
   var route: List<Step> = [first], seen = Set.of([first.block]), latest = first
   while step_after(town, latest) is some(next) and not seen.has(next.block) {
     invariant route.size > 0 and route[0] == first and route[route.size - 1] == latest
+    invariant meaning.is_route(town, first, route)
+    invariant every block: BlockId {
+      seen.has(block) == any step in route { step.block == block }
+    }
 
     seen.add(next.block)
     route.push(next)
@@ -282,6 +302,8 @@ pub fn route_from(town: City, first: Step) -> List<Step> {
 
 // Returns the goals at which a walker who takes this step would stop.
 pub fn goals_after(town: City, step: Step) -> List<Goal> {
+  claim every goal: Goal { result.has(goal) == meaning.is_at(town, step, goal) }
+
   var goals = town.cross_streets(step.to, step.street).map(street => Goal.street(street))
   ways = town.exit_count(step.to, step.street)
   if ways == 1 { goals.push(:end) }
@@ -290,7 +312,23 @@ pub fn goals_after(town: City, step: Step) -> List<Goal> {
 }
 
 fn steps_to(town: City, first: Step, goal: Goal) -> List<Step> {
+  claim if succeeds {
+    meaning.is_route_to(town, first, goal, result) and is_unbroken(town, result)
+  }
+
+  claim if fails {
+    every steps: List<Step> { not meaning.is_route_to(town, first, goal, steps) }
+  }
+
   route = route_from(town, first)
+  prove every steps: List<Step> {
+    if meaning.is_route_to(town, first, goal, steps) {
+      any step in route { meaning.is_at(town, step, goal) }
+    }
+  } by {
+    meaning.begins_the_whole_route(town, first, steps, route)
+  }
+
   last = route.find_where(step => goals_after(town, step).has(goal))
     else fail Refusal.out_of_reach(first.street, goal)
   route[..last + 1]
