@@ -185,3 +185,19 @@ pub proof fn begins_the_whole_route(town: City, first: Step, steps: [Step], rout
     prove steps[last] == route[last]
   }
 }
+
+// Says that the walker's place and heading are those of one end of a real block.
+pub spec fn is_on_map(town: City, pose: Pose) -> Bool {
+  match pose {
+    :nowhere | :started(..) => true
+    :turned(step) | :arrived(step) => city.is_along_block(town.blocks, step)
+  }
+}
+
+// Says that the steps are along real blocks, and that each begins where the walker is by then.
+pub spec fn has_no_jump(town: City, pose: Pose, steps: [Step]) -> Bool {
+  every i, step in steps {
+    city.is_along_block(town.blocks, step)
+      and if i == 0 { pose.corner() == step.from } else { steps[i - 1].to == step.from }
+  }
+}

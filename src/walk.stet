@@ -1,5 +1,6 @@
 // A team's whole walk: its sentences followed in order, as far as they're possible.
 import ./city { City }
+import ./meaning
 import ./walker { Leg, Move, Pose, Refusal, follow }
 
 // There's a leg for each sentence that was followed. `refusal` says why the next one couldn't be.
@@ -8,6 +9,17 @@ pub data Walk { legs: List<Leg>, refusal: Refusal? }
 // Returns the walker's pose after the first `count` legs.
 pub fn pose_after(legs: [Leg], count: Size) -> Pose {
   if count == 0 { :nowhere } else { legs[count - 1].pose }
+}
+
+spec fn has_no_jump(town: City, legs: [Leg]) -> Bool {
+  every index, leg in legs {
+    meaning.is_on_map(town, leg.pose)
+      and meaning.has_no_jump(
+        town,
+        if index == 0 { :nowhere } else { legs[index - 1].pose },
+        leg.steps,
+      )
+  }
 }
 
 pub fn Walk.of(town: City, moves: [Move]) -> Walk {
@@ -23,8 +35,13 @@ pub fn Walk.of(town: City, moves: [Move]) -> Walk {
     follow(town, pose_after(result.legs, result.legs.size), moves[result.legs.size]) fails _
   }
 
+  // Every leg goes along the map's blocks from where the one before it ended.
+  claim has_no_jump(town, result.legs)
+
   var legs = List<Leg>()
   for move in moves {
+    invariant has_no_jump(town, legs)
+
     leg = follow(town, pose_after(legs, legs.size), move) catch refusal {
       return Walk { legs, refusal }
     }

@@ -112,13 +112,22 @@ pub fn follow(town: City, pose: Pose, move: Move) -> Leg {
 
   claim if succeeds and move is :face(course) {
     result.pose == :turned(choose_exit(town, pose, course))
+      and result.pose.heading() == choose_exit(town, pose, course).leaving
+  }
+
+  // The harm: a block is counted though the volunteers can't get to it from where they are.
+  claim if succeeds and meaning.is_on_map(town, pose) {
+    meaning.has_no_jump(town, pose, result.steps)
+      and meaning.is_on_map(town, result.pose)
+      and if move is :face(_) { result.pose.corner() == pose.corner() }
   }
 
   // A start works just when its streets meet at one corner, and puts the walker there.
   claim if move is :start(first, second, facing) {
     if succeeds {
-      result.pose is :started(corner, faced)
-        and faced == facing
+      result.pose.corner() is some(corner)
+        and result.pose == :started(corner, facing)
+        and result.pose.heading() == facing?.vector()
         and meaning.meet_only_at(town, corner, first, second)
     } else {
       every corner: CornerId { not meaning.meet_only_at(town, corner, first, second) }
