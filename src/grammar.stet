@@ -147,10 +147,24 @@ fn next_readings(town: City, sentence: [Word], reading: Reading) -> List<Reading
 }
 
 pub fn parse(town: City, text: Str) -> Move {
+  // The harm: the volunteers read a sentence one way, and the trace reads it another.
+  claim every reading in readings(town, words.split(text)) {
+    if reading.word_count == words.split(text).size and reading.draft.move() is some(move) {
+      result == move or result is :unreadable(_)
+    }
+  }
+
   sentence = words.split(text)
   found = readings(town, sentence)
-  for reading in found {
-    if reading.word_count == sentence.size and reading.draft.move() is some(move) { return move }
+  moves = found.filter_map(reading => if reading.word_count == sentence.size {
+    reading.draft.move()
+  } else {
+    none
+  })
+
+  if moves.first() is some(move) {
+    if moves.all(other => other == move) { return move }
+    return :unreadable("It could mean two things, as these streets' names run together. Reword it.")
   }
 
   furthest = found.max_by(reading => reading.word_count) else panic("the empty draft is a reading")

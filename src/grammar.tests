@@ -58,3 +58,24 @@ test "a name isn't cut at a word that could open a sentence" {
   town = fixtures.town_of("street King Jr. Walk: 0,0 9,0\nstreet B: 0,0 0,9")
   expect split_sentences(town, "Start at King Jr. Walk and B").size == 1
 }
+
+test "a sentence that could mean two things isn't read as either" {
+  town = fixtures.town_of("""
+    street Road: 0,0 100,0
+    street Nowhere: 100,0 100,100
+    street Road to Nowhere: 0,0 -100,0
+    street Road and Rail: 0,0 0,100
+    street Rail and Nowhere: 100,0 200,0
+    """)
+  text = each("Turn left on Road to Nowhere", "Start at Road and Rail and Nowhere")
+  expect parse(town, text) is :unreadable(reason) and reason.contains("could mean two things")
+
+  // Each meaning can still be said in other words.
+  (road, nowhere) = (street(town, "Road"), street(town, "Nowhere"))
+  expect parse(town, "Turn left on Road and continue to Nowhere")
+    == :walk(:turn(:left, road), :street(nowhere), :counting)
+  expect parse(town, "Turn left on Road to Nowhere to the end")
+    == :walk(:turn(:left, street(town, "Road to Nowhere")), :end, :counting)
+  expect parse(town, "Start at Nowhere and Road and Rail")
+    == :start(nowhere, street(town, "Road and Rail"), none)
+}
