@@ -63,11 +63,16 @@ fn save(edit state: State, is_forced: Bool) {
   }
 }
 
+// New directions have no file until they're first saved, so their names are compared too.
+fn is_an_input(path: Path, options: Options) -> Bool {
+  io.is_same_file(path, options.map.path())
+    or io.is_same_file(path, options.directions.path())
+    or io.is_within(path, options.directions.path())
+}
+
 fn print_report(options: Options, out: Path?, town: City, teams: [plan.Team]) {
   {
-    if out is some(path)
-        and (io.is_same_file(path, options.map.path())
-          or io.is_same_file(path, options.directions.path())) {
+    if out is some(path) and is_an_input(path, options) {
       fail Failure { message: "can't print over the map or the directions" }
     }
 

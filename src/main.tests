@@ -109,3 +109,12 @@ test "the printout never replaces an input" {
   Env.arguments.append(["--print", "--out", each("walks.txt", "town.map")])
   expect main() == 1 and was_logged("can't print over") and Fs.files == disk_with_files().files
 }
+
+test "the printout doesn't take the place of directions that aren't saved yet" {
+  run_as_written()
+  Env.arguments = ["town.map", each("printout.txt", "./printout.txt")]
+  Stdin.after(500ms, "Note: hi\x10")
+  Stdin.after(1s, quit)
+  expect main() == 0 and Stdout.out.contains("can't print over")
+  expect Fs.files["printout.txt"] == "Team West\nNote: hi\n\nTeam East\n\n"
+}
