@@ -1,16 +1,48 @@
 // Suggests how a sentence can go on. Whatever is suggested leads to a sentence that can be walked.
-import ./city { City, StreetId }
+import ./city { City, CornerId, Step, StreetId }
 import ./geometry { Compass }
 import ./grammar { Draft }
+import ./meaning
 import ./plan
 import ./walk
-import ./walker { Course, Move, Pose }
+import ./walker { Course, Goal, Move, Pose }
 import ./words { Word }
 
 // Accepting this replaces the last `typed_size` bytes before the caret with `text`.
 pub data Suggestion { label: Text, detail: Text, typed_size: Size, text: Text }
 
 data Choice { label: Text, next: Draft }
+
+spec fn can_start(town: City, first: StreetId, second: StreetId) -> Bool {
+  any corner: CornerId { meaning.meet_only_at(town, corner, first, second) }
+}
+
+spec fn can_set_off(town: City, pose: Pose, course: Course) -> Bool {
+  any exit: Step { meaning.sets_off(town, pose, course, exit) }
+}
+
+spec fn can_walk_to(town: City, pose: Pose, course: Course, goal: Goal) -> Bool {
+  any steps: List<Step> {
+    steps.size > 0
+      and meaning.sets_off(town, pose, course, steps[0])
+      and meaning.is_route_to(town, steps[0], goal, steps)
+  }
+}
+
+// Says that the sentence can be walked from here if it names this street next.
+spec fn can_reach(town: City, pose: Pose, draft: Draft, street: StreetId) -> Bool {
+  match draft {
+    :wants_first_street => any second: StreetId { can_start(town, street, second) }
+    :wants_second_street(first) => can_start(town, first, street)
+    :wants_street(aim) => can_set_off(town, pose, aim.along(street))
+    :wants_goal(course) => can_walk_to(town, pose, course, :street(street))
+    else => false
+  }
+}
+
+spec fn is_name_of(town: City, street: StreetId, label: Text) -> Bool {
+  town.streets.get(Int(street))?.name == label
+}
 
 // `before` is the text up to the caret. It needn't reach back further than the team's heading.
 pub fn suggestions(town: City, before: Str) -> List<Suggestion> {
@@ -23,25 +55,57 @@ pub fn suggestions(town: City, before: Str) -> List<Suggestion> {
   var found = List<Suggestion>()
   for reading in grammar.readings(town, typed_words).sorted_by(each => -each.word_count) {
     partial = typed_words[reading.word_count..]
-    for choice in choices(town, pose, reading.draft) {
-      if not is_begun(choice.label, partial, sentence) { continue }
-      if not can_finish(town, pose, choice.next) { continue }
-      (typed_size, text) = if partial.first() is some(first) {
-        (sentence.size - first.start, "{choice.label.trim_prefix(", ")}")
-      } else {
-        appended(line, choice.label)
-      }
-
-      found.push(Suggestion {
-        label: choice.label,
-        detail: detail(town, pose, choice.next),
-        typed_size,
-        text: if choice.next.move() is none { text + " " } else { text },
-      })
-    }
+    found.append(completions(town, pose, reading.draft, Typed { line, sentence, partial }))
   }
 
   found
+}
+
+// What's before the caret. `partial` is the sentence's last words, which the draft hasn't read.
+data Typed { line: Str, sentence: Str, partial: [Word] }
+
+fn completions(town: City, pose: Pose, draft: Draft, typed: Typed) -> List<Suggestion> {
+  // Apart from the grammar's own words, only the names of streets that can be reached are offered.
+  claim every suggestion in result {
+    suggestion.label == "."
+      or (any phrase in draft.phrases() { phrase.text == suggestion.label })
+      or any street: StreetId {
+        is_name_of(town, street, suggestion.label) and can_reach(town, pose, draft, street)
+      }
+  }
+
+  // And each of those is offered, if what's typed is the beginning of its name.
+  claim every street: StreetId {
+    if meaning.is_on_map(town, pose)
+        and can_reach(town, pose, draft, street)
+        and is_begun(town.street_name(street), typed.partial, typed.sentence) {
+      any suggestion in result { is_name_of(town, street, suggestion.label) }
+    }
+  }
+
+  choices(town, pose, draft)
+    .filter(
+      choice => is_begun(choice.label, typed.partial, typed.sentence)
+        and can_finish(town, pose, choice.next)
+    )
+    .map(choice => suggestion_of(town, pose, choice, typed))
+}
+
+fn suggestion_of(town: City, pose: Pose, choice: Choice, typed: Typed) -> Suggestion {
+  claim result.label == choice.label
+
+  (typed_size, text) = if typed.partial.first() is some(first) {
+    (typed.sentence.size - first.start, "{choice.label.trim_prefix(", ")}")
+  } else {
+    appended(typed.line, choice.label)
+  }
+
+  Suggestion {
+    label: choice.label,
+    detail: detail(town, pose, choice.next),
+    typed_size,
+    text: if choice.next.move() is none { text + " " } else { text },
+  }
 }
 
 // Returns the sentence at the end of the line, which is empty just after a full stop.
@@ -60,12 +124,42 @@ fn final_pose(town: City, text: Str) -> Pose? {
   walk.pose_after(team.walk.legs, team.walk.legs.size)
 }
 
+spec fn names(town: City, draft: Draft, street: StreetId, choice: Choice) -> Bool {
+  is_name_of(town, street, choice.label) and draft.after_street(street) == choice.next
+}
+
 fn choices(town: City, pose: Pose, draft: Draft) -> List<Choice> {
-  var found = List<Choice>()
-  for street in nearby_streets(town, pose, draft) {
-    next = draft.after_street(street) else panic("only a draft that wants a street has any nearby")
-    found.push(Choice { label: town.street_name(street), next })
+  claim every choice in result {
+    (draft is :has_goal(..) and choice.label == ".")
+      or (any phrase in draft.phrases() {
+        (phrase.text, phrase.next) == (choice.label, choice.next)
+      })
+      or any street: StreetId { names(town, draft, street, choice) }
   }
+
+  claim every street: StreetId {
+    if meaning.is_on_map(town, pose) and can_reach(town, pose, draft, street) {
+      any choice in result { names(town, draft, street, choice) }
+    }
+  }
+
+  claim if draft is :has_first_street(first) {
+    result.size == 1 and result[0].next == :wants_second_street(first)
+  }
+
+  claim if draft is :wants_second_street(first) {
+    (every choice in result { choice.next is :has_corner(named, _) and named == first })
+      and every second: StreetId {
+        if can_start(town, first, second) {
+          any choice in result { choice.next == :has_corner(first, second) }
+        }
+      }
+  }
+
+  var found = nearby_streets(town, pose, draft).map(street => Choice {
+    label: town.street_name(street),
+    next: draft.after_street(street) else panic("only a draft that wants a street has any nearby"),
+  })
 
   // This comes first, so that one Tab too many doesn't mark a stretch as passing through.
   if draft is :has_goal(..) and draft.move() is some(move) {
@@ -77,18 +171,49 @@ fn choices(town: City, pose: Pose, draft: Draft) -> List<Choice> {
 
 // Returns the streets that are worth trying next. Cross streets come in the order that they're met.
 fn nearby_streets(town: City, pose: Pose, draft: Draft) -> List<StreetId> {
+  claim if draft is :wants_second_street(first) {
+    every second: StreetId {
+      if can_start(town, first, second) { result.has(second) }
+    }
+  }
+
+  claim every street: StreetId {
+    if meaning.is_on_map(town, pose) and can_reach(town, pose, draft, street) { result.has(street) }
+  }
+
   var found = Set<StreetId>()
   match draft {
     :wants_first_street => for id: StreetId, _ in town.streets { found.add(id) }
-    :wants_second_street(first) => for corner in town.streets[first].corners {
+    :wants_second_street(first) => for done, corner in town.streets[first].corners {
+      invariant every street: StreetId {
+        every passed in town.streets[first].corners[..done] {
+          if street != first and city.is_on(town.corners, passed, Int(street)) { found.has(street) }
+        }
+      }
+
       found.extend(town.cross_streets(corner, first))
     }
     :wants_street(_) => {
       corner = pose.corner() else return []
+      prove every street: StreetId {
+        if meaning.is_on_map(town, pose) and can_reach(town, pose, draft, street) {
+          city.is_on(town.corners, corner, Int(street))
+        }
+      }
+
       for exit in town.corners[corner].exits { found.add(exit.street) }
     }
-    :wants_goal(course) => for step in route_on(town, pose, course) {
-      found.extend(town.cross_streets(step.to, step.street))
+    :wants_goal(course) => {
+      route = route_on(town, pose, course)
+      for done, step in route {
+        invariant every street: StreetId {
+          every passed in route[..done] {
+            if meaning.is_at(town, passed, :street(street)) { found.has(street) }
+          }
+        }
+
+        found.extend(town.cross_streets(step.to, step.street))
+      }
     }
     else => {}
   }
@@ -97,20 +222,48 @@ fn nearby_streets(town: City, pose: Pose, draft: Draft) -> List<StreetId> {
 }
 
 // This is empty if the course is impossible.
-fn route_on(town: City, pose: Pose, course: Course) -> List<city.Step> {
+fn route_on(town: City, pose: Pose, course: Course) -> List<Step> {
+  claim every goal: Goal {
+    if can_walk_to(town, pose, course, goal) {
+      any step in result { meaning.is_at(town, step, goal) }
+    }
+  }
+
   first = walker.choose_exit(town, pose, course) catch _ { return [] }
-  walker.route_from(town, first)
+  route = walker.route_from(town, first)
+  proof meaning.passes_every_goal(town, first, route)
+  route
 }
 
 fn is_possible(town: City, pose: Pose, move: Move) -> Bool {
+  claim match move {
+    :start(first, second, _) => result == can_start(town, first, second)
+    :face(course) => result == can_set_off(town, pose, course)
+    :walk(course, goal, _) => result == can_walk_to(town, pose, course, goal)
+    :note | :unreadable(_) => true
+  }
+
   _ = walker.follow(town, pose, move) catch _ { return false }
   true
 }
 
 // Returns whether the draft is a sentence that can be walked, or the beginning of one.
 fn can_finish(town: City, pose: Pose, draft: Draft) -> Bool {
+  claim match draft {
+    :has_first_street(first) | :wants_second_street(first) => result
+      == any second: StreetId { can_start(town, first, second) }
+    :has_corner(first, second) => result == can_start(town, first, second)
+    :has_course(course) => result == can_set_off(town, pose, course)
+    :has_goal(course, goal) => result == can_walk_to(town, pose, course, goal)
+    else => true
+  }
+
   if draft.move() is some(move) { return is_possible(town, pose, move) }
-  choices(town, pose, draft).any(choice => can_finish(town, pose, choice.next))
+  for choice in choices(town, pose, draft) {
+    if can_finish(town, pose, choice.next) { return true }
+  }
+
+  false
 }
 
 // Returns whether the sentence's last words are the beginning of `label`, and not yet all of it.

@@ -170,7 +170,7 @@ pub spec fn is_whole_route(town: City, first: Step, route: [Step]) -> Bool {
 }
 
 // A street can be followed in only one way.
-pub proof fn begins_the_whole_route(town: City, first: Step, steps: [Step], route: [Step]) {
+proof fn begins_the_whole_route(town: City, first: Step, steps: [Step], route: [Step]) {
   require is_route(town, first, steps), is_whole_route(town, first, route)
   decreases steps.size
 
@@ -183,6 +183,20 @@ pub proof fn begins_the_whole_route(town: City, first: Step, steps: [Step], rout
     prove last < route.size
     prove leads_to(town, route[last - 1], route[last])
     prove steps[last] == route[last]
+  }
+}
+
+pub proof fn passes_every_goal(town: City, first: Step, route: [Step]) {
+  require is_whole_route(town, first, route)
+
+  claim every goal: Goal {
+    every steps: List<Step> {
+      if is_route_to(town, first, goal, steps) {
+        any step in route { is_at(town, step, goal) }
+      }
+    }
+  } by {
+    begins_the_whole_route(town, first, steps, route)
   }
 }
 

@@ -330,14 +330,7 @@ fn steps_to(town: City, first: Step, goal: Goal) -> List<Step> {
   }
 
   route = route_from(town, first)
-  prove every steps: List<Step> {
-    if meaning.is_route_to(town, first, goal, steps) {
-      any step in route { meaning.is_at(town, step, goal) }
-    }
-  } by {
-    meaning.begins_the_whole_route(town, first, steps, route)
-  }
-
+  proof meaning.passes_every_goal(town, first, route)
   last = route.find_where(step => goals_after(town, step).has(goal))
     else fail Refusal.out_of_reach(first.street, goal)
   route[..last + 1]
