@@ -33,19 +33,24 @@ pub type App {
   pub page: Page? = none,
   editor: tui.Editor,
 }
+  // No key leaves the walks behind their sentences, or the statuses behind the walks.
+  claim every team in @teams.value { plan.is_traced(@town.value, team) }
+  claim @statuses.value.size == @town.value.blocks.size
+  claim every block, status in @statuses.value { status == coverage.tally(@teams.value, block) }
 
 // The caret starts after the first team's last sentence, or below its heading.
 pub fn App.new(take town: City, text: Str) -> App {
+  teams = plan.teams_of(town, text)
+  statuses = coverage.statuses(town.blocks.size, teams)
   var app = App {
     town: Frozen.of(town),
-    teams: Frozen.of(List<Team>()),
-    statuses: Frozen.of(List<Status>()),
+    teams: Frozen.of(teams),
+    statuses: Frozen.of(statuses),
     suggestions: Frozen.of(List<Suggestion>()),
     editor: tui.Editor.with_text(text, []),
   }
 
   app.editor.max_undo_bytes = max_undo_bytes
-  app.retrace()
   first_end = app.teams.value.get(1)?.start else text.size
   written = text[..first_end].trim_end().size
   app.move_caret(if text[written..].starts_with("\n\n") { written + 1 } else { written })
@@ -64,6 +69,21 @@ pub fn App.current_area(self) -> read Area? { @town.value.find_area((try @curren
 
 pub fn App.status(self, block: BlockId) -> Status { @statuses.value[Int(block)] }
 
+// Returns the missed blocks of the current team's area, or of the whole map if it has none.
+pub fn App.missed_blocks(self) -> List<BlockId> {
+  claim every block: BlockId {
+    result.has(block)
+      == (Int(block) < @town.value.blocks.size
+        and coverage.tally(@teams.value, Int(block)) == :missed
+        and if @current_area() is some(area) { area.blocks.has(block) })
+  }
+
+  town = @town.value
+  blocks =
+    @current_area()?.blocks else List.filled_by(town.blocks.size, at => BlockId.at(town.blocks, at))
+  blocks.filter(block => @status(block) == :missed)
+}
+
 pub fn App.pose(self) -> Pose {
   legs = @legs_to_caret()
   walk.pose_after(legs, legs.size)
@@ -71,6 +91,13 @@ pub fn App.pose(self) -> Pose {
 
 // Returns the current team's legs for the sentences that the caret is in or after.
 pub fn App.legs_to_caret(self) -> [Leg] {
+  // Only the traced walk is drawn, so nothing is from an impossible sentence on.
+  claim if @current_team() is some(team) {
+    result.is_prefix_of(team.walk.legs)
+  } else {
+    result.is_empty()
+  }
+
   team = @current_team() else return []
   team.walk.legs.first_items(team.sentences.count(sentence => sentence.start < @caret()))
 }

@@ -21,6 +21,12 @@ spec fn times_counted(teams: [Team], block: Int) -> Int {
   teams.sum(team => counts_in_legs(team.walk.legs, block))
 }
 
+// What the screen and the printout have to say of a block.
+pub spec fn tally(teams: [Team], block: Int) -> Status {
+  times = times_counted(teams, block)
+  if times == 0 { :missed } else if times == 1 { :once } else { :twice }
+}
+
 spec fn is_counted_by_someone(teams: [Team], block: Int) -> Bool {
   any team in teams {
     any leg in team.walk.legs {
@@ -39,6 +45,8 @@ pub fn statuses(block_count: Size, teams: [Team]) -> List<Status> {
       :twice => times_counted(teams, block) >= 2
     }
   }
+
+  claim every block, status in result { status == tally(teams, block) }
 
   // The harm: a block is shown as covered, and nobody is sent to count the people on it.
   claim every block, status in result { (status != :missed) == is_counted_by_someone(teams, block) }

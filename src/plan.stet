@@ -30,9 +30,18 @@ pub fn kind_of(line: Str) -> LineKind {
 
 const around_a_name = ascii_set(" \t\r:.")
 
+// Says that the team's walk is the one that its sentences make on this map.
+pub spec fn is_traced(town: City, team: Team) -> Bool {
+  team.walk == Walk.of(town, team.sentences.map(sentence => sentence.move))
+}
+
 // A team that's in `earlier` with the same text isn't traced again, which keeps typing quick in a
 // long plan. `earlier` has to be a result for the same map.
 pub fn teams_of(town: City, text: Str, earlier: [Team] = []) -> List<Team> {
+  proved require every team in earlier { is_traced(town, team) }
+
+  claim every team in result { is_traced(town, team) }
+
   var known = Map<Text, Size>()
   for index, team in earlier { known[team.text] = index }
 
@@ -57,6 +66,8 @@ fn team_spans(text: Str) -> List<(Size, Size)> {
 }
 
 fn Team.of(town: City, text: Str, start: Size) -> Team {
+  claim is_traced(town, result)
+
   var name = "", sentences = List<Sentence>(), offset = start
   for line in text.split('\n') {
     match kind_of(line) {
@@ -86,6 +97,10 @@ fn Team.of(town: City, text: Str, start: Size) -> Team {
 }
 
 fn moved(take team: Team, start: Size) -> Team {
+  claim result.walk == team.walk
+  claim result.sentences.map(sentence => sentence.move)
+    == team.sentences.map(sentence => sentence.move)
+
   shift = start - team.start
   for edit sentence in team.sentences {
     sentence.start += shift

@@ -2,7 +2,6 @@
 import extra/term_ui as ui
 import extra/tui { Frame, Style }
 import ./app { App }
-import ./city { BlockId }
 import ./coverage { Status }
 import ./explain
 import ./help
@@ -68,16 +67,10 @@ fn editor_screen(edit state: App) {
 
 // This is also the map's legend.
 fn totals_line(state: App) {
-  var runs = List<tui.Run>()
+  var runs = Status.all.map(status => total_run(state, status))
   stopped = state.teams.value.count(
     team => team.stopping_sentence() is some(sentence) and not state.is_being_typed(sentence)
   )
-  for status in Status.all {
-    (pen, style) = map_view.status_look(status)
-    count = state.statuses.value.count(each => each == status)
-    runs.push(tui.Run { text: " {pen.level.repeat(2)} {count} {status.name} ", style })
-  }
-
   for purpose in Purpose.all {
     (pen, style) = map_view.walk_look(purpose, :once)
     runs.push(tui.Run { text: " {pen.level.repeat(2)} {purpose.name} ", style })
@@ -90,11 +83,20 @@ fn totals_line(state: App) {
   ui.styled_text(runs, wraps: false)
 }
 
+fn total_run(state: App, status: Status) -> tui.Run {
+  spec count = range_list(0, state.town.value.blocks.size)
+    .count(block => coverage.tally(state.teams.value, block) == status)
+  claim result.text.ends_with(" {count} {status.name} ")
+
+  (pen, style) = map_view.status_look(status)
+  total = state.statuses.value.count(each => each == status)
+  tui.Run { text: " {pen.level.repeat(2)} {total} {status.name} ", style }
+}
+
 fn missed_panel(state: App) {
   town = state.town.value
   area = state.current_area()
-  blocks = area?.blocks else List.filled_by(town.blocks.size, at => BlockId.at(town.blocks, at))
-  missed = blocks.filter(block => state.status(block) == :missed)
+  missed = state.missed_blocks()
   shown = missed.first_items(if missed.size > list_rows { list_rows - 1 } else { list_rows })
   ui.panel(
     "Missed in {area?.name else "the whole map"}: {missed.size}",
