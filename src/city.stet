@@ -174,7 +174,15 @@ pub fn City.meeting_corners(self, first: StreetId, second: StreetId) -> List<Cor
   @streets[first].corners.filter(corner => first != second and @exit_count(corner, second) > 0)
 }
 
-pub fn City.distance_text(self, length: Int) -> Text { "{length.with_commas()} {@unit.symbol}" }
+pub spec fn written_distance(unit: Unit, length: Int) -> [u8] {
+  decimal_with_commas(length) + if unit == :meters { " m".bytes } else { " ft".bytes }
+}
+
+pub fn City.distance_text(self, length: Int) -> Text {
+  claim result == written_distance(@unit, length)
+
+  "{length.with_commas()} {@unit.symbol}"
+}
 
 // Names a block as a person would, such as "Alder from First to Second".
 pub fn City.block_name(self, id: BlockId) -> Text {

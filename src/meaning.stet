@@ -215,3 +215,7 @@ pub spec fn has_no_jump(town: City, pose: Pose, steps: [Step]) -> Bool {
       and if i == 0 { pose.corner() == step.from } else { steps[i - 1].to == step.from }
   }
 }
+
+pub spec fn distance(town: City, steps: [Step]) -> Int {
+  steps.sum(step => town.blocks.get(Int(step.block))?.length else 0)
+}

@@ -5,6 +5,7 @@ import unicode/wrapping
 import ./city { BlockId, City }
 import ./coverage { Status, Visit }
 import ./explain
+import ./meaning
 import ./plan { Team }
 import ./walker { Leg, Purpose }
 
@@ -47,27 +48,9 @@ fn block_rows(town: City, teams: [Team]) -> List<BlockRow> {
 }
 
 fn team_page(town: City, team: Team, blocks: [BlockRow]) -> Text {
-  var page = "{team.title()}\n\n"
-  for index, leg in team.walk.legs {
-    distance: Text = if leg.steps.is_empty() {
-      ""
-    } else {
-      town.distance_text(walker.length_of(town, leg.steps))
-    }
+  claim result.starts_with(directions(town, team))
 
-    page += numbered(index + 1, team.sentences[index].text, distance)
-  }
-
-  if team.stopping_sentence() is some(sentence)
-      and explain.why_stopped(town, team.walk) is some(reason) {
-    page += "\nTHESE DIRECTIONS ARE INCOMPLETE. They stop at sentence {team.walk.legs.size + 1} of {team.sentences.size}:\n"
-    page += "  {sentence.text}\n  {reason}\n"
-  }
-
-  counting = town.distance_text(total(town, team.walk.legs, :counting))
-  passing = town.distance_text(total(town, team.walk.legs, :passing))
-  page += "\nCounting {counting}, passing through {passing}.\n\n"
-
+  var page = directions(town, team)
   area = town.find_area(team.name)
     else return page + "The map has no area for this team. Missed blocks are on the last page.\n"
   missed = area.blocks.filter(block => blocks[Int(block)].status == :missed)
@@ -76,22 +59,79 @@ fn team_page(town: City, team: Team, blocks: [BlockRow]) -> Text {
   page
 }
 
+spec fn walked(town: City, legs: [Leg], purpose: Purpose) -> Int {
+  legs.sum(leg => if leg.purpose == purpose { meaning.distance(town, leg.steps) } else { 0 })
+}
+
+// Returns the part of a team's page that says where to walk, and how far.
+fn directions(town: City, team: Team) -> Text {
+  claim result.starts_with(team.title() + "\n\n" + sentence_entries(town, team).join(""))
+  claim result.ends_with(
+    "\nCounting ".bytes
+      + city.written_distance(town.unit, walked(town, team.walk.legs, :counting))
+      + ", passing through ".bytes
+      + city.written_distance(town.unit, walked(town, team.walk.legs, :passing))
+      + ".\n\n".bytes
+  )
+
+  var page = "{team.title()}\n\n{sentence_entries(town, team).join("")}"
+  if team.stopping_sentence() is some(sentence)
+      and explain.why_stopped(town, team.walk) is some(reason) {
+    page += "\nTHESE DIRECTIONS ARE INCOMPLETE. They stop at sentence {team.walk.legs.size + 1} of {team.sentences.size}:\n"
+    page += "  {sentence.text}\n  {reason}\n"
+  }
+
+  counting = town.distance_text(total(town, team.walk.legs, :counting))
+  passing = town.distance_text(total(town, team.walk.legs, :passing))
+  page + "\nCounting {counting}, passing through {passing}.\n\n"
+}
+
 fn total(town: City, legs: [Leg], purpose: Purpose) -> Int {
+  claim result == walked(town, legs, purpose)
+
   legs.sum(leg => if leg.purpose == purpose { walker.length_of(town, leg.steps) } else { 0 })
 }
 
-fn numbered(number: Int, sentence: Str, distance: Str) -> Text {
-  rows =
-    wrapping.at_spaces(sentence, F64(sentence_columns), word => F64(unicode.display_width(word)))
-  var text = ""
-  for index, row in rows {
-    label: Text = if index == 0 { "{number}." } else { "" }
-    margin = if index == rows.size - 1 { distance } else { "" }
-    line = "{label.pad_start(4)} {unicode.pad_end(row, sentence_columns)} {margin.pad_start(distance_columns)}"
-    text += "{line.trim_end()}\n"
+fn sentence_entries(town: City, team: Team) -> List<Text> {
+  // Only the sentences that were followed are printed. One that walks ends with its blocks' length.
+  claim result.size == team.walk.legs.size
+  claim every index, leg in team.walk.legs {
+    leg.steps.is_empty()
+      or ends_in_margin(
+        result[index],
+        city.written_distance(town.unit, meaning.distance(town, leg.steps)),
+      )
   }
 
-  text
+  List.filled_by(team.walk.legs.size, index => {
+    steps = team.walk.legs[index].steps
+    distance: Text = if steps.is_empty() {
+      ""
+    } else {
+      town.distance_text(walker.length_of(town, steps))
+    }
+
+    numbered(index + 1, team.sentences[index].text, distance)
+  })
+}
+
+spec fn ends_in_margin(entry: [u8], distance: [u8]) -> Bool {
+  entry.ends_with(" ".bytes + distance + "\n".bytes)
+}
+
+fn numbered(number: Int, sentence: Str, distance: Str) -> Text {
+  claim distance.is_empty() or ends_in_margin(result, distance)
+
+  rows =
+    wrapping.at_spaces(sentence, F64(sentence_columns), word => F64(unicode.display_width(word)))
+  var text = "{"{number}.".pad_start(4)} "
+  for index, row in rows {
+    if index > 0 { text = "{text.trim_end()}\n     " }
+    text += unicode.pad_end(row, sentence_columns)
+  }
+
+  if distance.is_empty() { return "{text.trim_end()}\n" }
+  "{text}{" ".repeat(max(distance_columns - distance.size, 0))} {distance}\n"
 }
 
 fn summary_page(town: City, teams: [Team], blocks: [BlockRow]) -> Text {

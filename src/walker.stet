@@ -52,6 +52,8 @@ pub fn Pose.heading(self) -> Vector? {
 pub data Leg { steps: List<Step> = [], purpose: Purpose = :counting, pose: Pose }
 
 pub fn length_of(town: City, steps: [Step]) -> Int {
+  claim result == meaning.distance(town, steps)
+
   steps.sum(step => town.blocks[step.block].length)
 }
 
