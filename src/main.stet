@@ -71,6 +71,8 @@ fn is_an_input(path: Path, options: Options) -> Bool {
 }
 
 fn print_report(options: Options, out: Path?, town: City, teams: [plan.Team]) {
+  proved require every team in teams { plan.is_traced(town, team) }
+
   {
     if out is some(path) and is_an_input(path, options) {
       fail Failure { message: "can't print over the map or the directions" }

@@ -2,7 +2,7 @@
 import printf
 import unicode
 import unicode/wrapping
-import ./city { BlockId, City }
+import ./city { Area, BlockId, City }
 import ./coverage { Status, Visit }
 import ./explain
 import ./meaning
@@ -14,6 +14,8 @@ const distance_columns = 9
 
 // A form feed makes a printer start each team's directions on a new sheet.
 pub fn printout(town: City, teams: [Team]) -> Text {
+  proved require every team in teams { plan.is_traced(town, team) }
+
   pages(town, teams).map(page => printable(page)).join("\u{c}\n")
 }
 
@@ -22,41 +24,102 @@ fn printable(page: Str) -> Text {
 }
 
 pub fn pages(town: City, teams: [Team]) -> List<Text> {
-  blocks = block_rows(town, teams)
-  teams.map(team => team_page(town, team, blocks)) + [summary_page(town, teams, blocks)]
-}
+  proved require every team in teams { plan.is_traced(town, team) }
 
-data BlockRow { id: BlockId, label: Text, status: Status }
-
-fn block_rows(town: City, teams: [Team]) -> List<BlockRow> {
-  statuses = coverage.statuses(town.blocks.size, teams)
-  var name_counts = Map<Text, Int>(), rows = List<BlockRow>()
-  for id: BlockId, _ in town.blocks { name_counts.increment(town.block_name(id)) }
-  for id: BlockId, block in town.blocks {
-    var label = town.block_name(id)
-
-    // The two halves of a divided road have one name, so their points have to tell them apart.
-    if name_counts[label] > 1 {
-      label += " (by {block.points.map(point => "{point}").join(" ")})"
-    }
-
-    label += ", {town.distance_text(block.length)}"
-    rows.push(BlockRow { id, label, status: statuses[Int(id)] })
+  // Each team's page has its own directions, and then the blocks of its area that nobody counts.
+  claim result.size == teams.size + 1
+  claim every index, team in teams {
+    result[index].starts_with(directions(town, team))
+      and if town.find_area(team.name) is some(area) {
+        result[index].ends_with(missed_list(area, block_rows(town, teams)))
+      }
   }
 
-  rows
+  // The last page has every block, in the one list that its tally names.
+  claim result[teams.size].ends_with(three_lists(block_rows(town, teams)))
+
+  blocks = block_rows(town, teams)
+  teams.map(team => team_page(town, team, blocks)) + [summary_page(teams, blocks)]
+}
+
+// `detail` says which sentences count the block, or whose it is if none does.
+data BlockRow { label: Text, detail: Text, status: Status }
+
+spec fn missed_list(area: Area, blocks: [BlockRow]) -> [u8] {
+  missed = area.blocks.filter(id => blocks.get(Int(id))?.status == :missed)
+  "Missed blocks in area {area.name}: {missed.size}\n".bytes
+    + missed.flat_map(id => "  {blocks.get(Int(id))?.label else ""}\n".bytes)
+}
+
+spec fn list_of(status: Status, blocks: [BlockRow]) -> [u8] {
+  listed = blocks.filter(block => block.status == status)
+  "\nBlocks {status.words}: {listed.size}\n".bytes
+    + listed.flat_map(block => "  {block.label} ({block.detail})\n".bytes)
+}
+
+spec fn three_lists(blocks: [BlockRow]) -> [u8] {
+  list_of(:missed, blocks) + list_of(:twice, blocks) + list_of(:once, blocks)
+}
+
+fn block_rows(town: City, teams: [Team]) -> List<BlockRow> {
+  // There's a row for each block, with that block's name, length and tally.
+  claim result.size == town.blocks.size
+  claim every at, row in result {
+    row.status == coverage.tally(teams, at)
+      and row.label.starts_with(town.block_name(BlockId.at(town.blocks, at)))
+      and row.label.ends_with(
+        ", ".bytes
+          + city.written_distance(town.unit, town.blocks[BlockId.at(town.blocks, at)].length)
+      )
+  }
+
+  statuses = coverage.statuses(town.blocks.size, teams)
+  visits = coverage.visits(teams)
+  areas = area_names(town)
+  var name_counts = Map<Text, Int>()
+  for id: BlockId, _ in town.blocks { name_counts.increment(town.block_name(id)) }
+  List.filled_by(town.blocks.size, at => {
+    id = BlockId.at(town.blocks, at)
+    BlockRow {
+      label: block_label(town, id, name_counts),
+      detail: if statuses[at] is :missed { whose(areas[at]) } else { by_whom(teams, visits[id]) },
+      status: statuses[at],
+    }
+  })
+}
+
+fn block_label(town: City, id: BlockId, name_counts: Map<Text, Int>) -> Text {
+  claim result.starts_with(town.block_name(id))
+  claim result.ends_with(", ".bytes + city.written_distance(town.unit, town.blocks[id].length))
+
+  block = town.blocks[id]
+  var label = town.block_name(id)
+
+  // The two halves of a divided road have one name, so their points have to tell them apart.
+  if name_counts[label] > 1 {
+    label += " (by {block.points.map(point => "{point}").join(" ")})"
+  }
+
+  label + ", {town.distance_text(block.length)}"
 }
 
 fn team_page(town: City, team: Team, blocks: [BlockRow]) -> Text {
   claim result.starts_with(directions(town, team))
+  claim if town.find_area(team.name) is some(area) { result.ends_with(missed_list(area, blocks)) }
 
-  var page = directions(town, team)
+  page = directions(town, team)
   area = town.find_area(team.name)
     else return page + "The map has no area for this team. Missed blocks are on the last page.\n"
+  page + missed_section(area, blocks)
+}
+
+fn missed_section(area: Area, blocks: [BlockRow]) -> Text {
+  claim result == missed_list(area, blocks)
+
   missed = area.blocks.filter(block => blocks[Int(block)].status == :missed)
-  page += "Missed blocks in area {area.name}: {missed.size}\n"
-  for block in missed { page += "  {blocks[Int(block)].label}\n" }
-  page
+  var text = "Missed blocks in area {area.name}: {missed.size}\n"
+  for block in missed { text += "  {blocks[Int(block)].label}\n" }
+  text
 }
 
 spec fn walked(town: City, legs: [Leg], purpose: Purpose) -> Int {
@@ -134,30 +197,27 @@ fn numbered(number: Int, sentence: Str, distance: Str) -> Text {
   "{text}{" ".repeat(max(distance_columns - distance.size, 0))} {distance}\n"
 }
 
-fn summary_page(town: City, teams: [Team], blocks: [BlockRow]) -> Text {
+fn summary_page(teams: [Team], blocks: [BlockRow]) -> Text {
+  claim result.ends_with(three_lists(blocks))
+
   var page = "All teams: {blocks.size.with_noun("block", "blocks")}\n"
   for team in teams {
     if team.walk.refusal is none { continue }
     page += "{team.title()} stops at sentence {team.walk.legs.size + 1}, and counts nothing from there on.\n"
   }
 
-  visits = coverage.visits(teams)
-  areas = area_names(town)
-  for status in [Status.missed, Status.twice, Status.once] {
-    page += "\nBlocks {status.words}: {blocks.count(block => block.status == status)}\n"
-    for block in blocks {
-      if block.status != status { continue }
-      detail = if status is :missed {
-        whose(areas[Int(block.id)])
-      } else {
-        by_whom(teams, visits[block.id])
-      }
+  page + section(:missed, blocks) + section(:twice, blocks) + section(:once, blocks)
+}
 
-      page += "  {block.label} ({detail})\n"
-    }
+fn section(status: Status, blocks: [BlockRow]) -> Text {
+  claim result == list_of(status, blocks)
+
+  var text = "\nBlocks {status.words}: {blocks.count(block => block.status == status)}\n"
+  for block in blocks {
+    if block.status == status { text += "  {block.label} ({block.detail})\n" }
   }
 
-  page
+  text
 }
 
 // Returns the names of the areas that each block is in.
