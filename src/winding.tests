@@ -1,0 +1,206 @@
+// Compares the program with the rambler, on random maps that have all that a grid lacks.
+import random { Rng }
+import ./city { City }
+import ./fixtures { town_of }
+import ./plan
+import ./rambler { Ramble, Spot, Streets, Stretch, Way }
+import ./report
+
+// `outline` is a box between two spots, or a triangle.
+data District { name: Text, outline: List<Spot> }
+
+fn District.random(edit rng: Rng, name: Str, spot_count: Int) -> District {
+  var outline = List<Spot>()
+  while outline.size < spot_count {
+    outline.push(Spot { x: 50 * rng.between(-1, 7), y: 50 * rng.between(-1, 7) })
+    if outline is [a, b, c] and side(a, b, 2 * c.x, 2 * c.y) == 0 { outline.clear() }
+  }
+
+  District { name, outline }
+}
+
+// Returns which side of a line a spot is on, as -1, 0 or 1. Its coordinates are doubled.
+fn side(a: Spot, b: Spot, x: Int, y: Int) -> Int {
+  ((b.x - a.x) * (y - 2 * a.y) - (b.y - a.y) * (x - 2 * a.x)).sign()
+}
+
+fn District.has(self, stretch: Stretch) -> Bool {
+  middle = stretch.ways[stretch.ways.size / 2]
+  other = if stretch.ways.size % 2 == 0 { middle.from } else { middle.to }
+  (x, y) = (middle.from.x + other.x, middle.from.y + other.y)
+  match @outline {
+    [a, b] =>
+      2 * min(a.x, b.x) <= x <= 2 * max(a.x, b.x) and 2 * min(a.y, b.y) <= y <= 2 * max(a.y, b.y)
+    [a, b, c] => {
+      sides = [side(a, b, x, y), side(b, c, x, y), side(c, a, x, y)]
+      not (sides.has(1) and sides.has(-1))
+    }
+    else => panic("it's a box or a triangle")
+  }
+}
+
+data Night {
+  streets: Streets,
+  stretches: List<Stretch>,
+  districts: List<District>,
+  rambles: List<Ramble>,
+}
+
+// The third team has no area, and nor has one whose area would have been empty.
+fn Night.random(seed: Int) -> Night {
+  var rng = random.new(seed)
+  streets = Streets.random(edit rng)
+  stretches = streets.stretches()
+  districts = [District.random(edit rng, "Box", 2), District.random(edit rng, "Wedge", 3)].filter(
+    district => stretches.any(stretch => district.has(stretch))
+  )
+  var rambles = List<Ramble>()
+  for team in ["Wedge", "Box", "Spare"] { rambles.push(Ramble.random(edit rng, streets, team)) }
+  Night { streets, stretches, districts, rambles }
+}
+
+fn Night.town(self) -> City {
+  var text = @streets.map_text()
+  for district in @districts {
+    text += "area {district.name}: {district.outline.map(spot => "{spot.x},{spot.y}").join(" ")}\n"
+  }
+
+  town_of(text)
+}
+
+fn Night.text(self) -> Text { @rambles.map(ramble => ramble.text()).join("") }
+
+fn Night.length(self, walked: [Way]) -> Int {
+  @stretches.filter(stretch => walked.any(way => stretch.has(way))).sum(stretch => stretch.length())
+}
+
+// Names the sentence behind each count of a block.
+fn Night.counts(self, stretch: Stretch) -> List<Text> {
+  var found = List<Text>()
+  for ramble in @rambles {
+    for index, sentence in ramble.obeyed {
+      if not sentence.is_passing and sentence.walked.any(way => stretch.has(way)) {
+        found.push("Team {ramble.team} #{index + 1}")
+      }
+    }
+  }
+
+  found
+}
+
+// Returns the blocks that are counted no times, once, or twice and more.
+fn Night.counted(self, times: Int) -> List<Stretch> {
+  @stretches.filter(stretch => min(@counts(stretch).size, 2) == times)
+}
+
+// Returns the blocks that are missed in a team's area, or none if it has no area.
+fn Night.missed_by(self, team: Str) -> List<Stretch>? {
+  district = try @districts.first_where(each => each.name == team)
+  @counted(0).filter(stretch => district.has(stretch))
+}
+
+// Returns whether a printed line names the block, by what's at its ends, and gives its length.
+fn Night.is_line_for(self, line: Str, stretch: Stretch, ending: Str) -> Bool {
+  (first, last) = (stretch.ways[0], stretch.ways[stretch.ways.size - 1])
+  rest = line.strip_prefix("  {first.street} from ") else return false
+  ends = rest.strip_suffix(", {stretch.length().with_commas()} m{ending}") else return false
+  (one, some(other)) = ends.cut_text(" (by ").0.cut_text(" to ") else return false
+  [(one, other), (other, one)].any(((from, to)) => {
+    @is_called(first.from, first.street, from) and @is_called(last.to, first.street, to)
+  })
+}
+
+fn Night.is_called(self, spot: Spot, street: Str, name: Str) -> Bool {
+  ways = @streets.leaving(spot)
+  if ways.any(way => way.street != street) {
+    return name != street and ways.any(way => way.street == name)
+  }
+
+  if ways.size == 1 {
+    name.starts_with("its ") and name.ends_with(" end")
+  } else {
+    name == "its fork"
+  }
+}
+
+// Expects a count, and then a line for each of these blocks in any order, and no other.
+fn Night.expect_list(self, list: Str, stretches: [Stretch], ending: fn(Stretch) -> Text) {
+  lines = list.lines()
+  expect lines[0] == "{stretches.size}" and lines.size == stretches.size + 1
+  expect Set.of(lines.map(line => "{line}")).size == lines.size
+  for stretch in stretches {
+    expect lines.any(line => @is_line_for(line, stretch, ending(stretch)))
+  }
+
+  for line in lines[1..] {
+    expect stretches.any(stretch => @is_line_for(line, stretch, ending(stretch)))
+  }
+}
+
+fn Night.detail(self, stretch: Stretch) -> Text {
+  counts = @counts(stretch)
+  if not counts.is_empty() { return " ({counts.join(", ")})" }
+  names = @districts.filter(district => district.has(stretch)).map(district => district.name)
+  if names.is_empty() { " (in no area)" } else { " (in {names.join(" and ")})" }
+}
+
+fn Night.expect_team_page(self, ramble: Ramble, page: Str) {
+  var directions = "Team {ramble.team}", counting = 0, passing = 0
+  for index, sentence in ramble.obeyed {
+    length = @length(sentence.walked)
+    directions += " {index + 1}. {sentence.text}"
+    if length > 0 { directions += " {length.with_commas()} m" }
+    if sentence.is_passing { passing += length } else { counting += length }
+  }
+
+  totals = "Counting {counting.with_commas()} m, passing through {passing.with_commas()} m.\n\n"
+  (top, some(bottom)) = page.cut_text(totals) else panic("{page} lacks {totals}")
+  (printed, warning) = top.cut_text("THESE DIRECTIONS ARE INCOMPLETE.")
+  expect printed.words().list().join(" ") == directions
+  expect warning.map(text => "{text.lines()[1].trim()}") == ramble.unread.first()
+
+  if @missed_by(ramble.team) is some(missed) {
+    @expect_list(bottom.trim_prefix("Missed blocks in area {ramble.team}: "), missed, _ => "")
+  } else {
+    expect bottom.starts_with("The map has no area for this team.")
+  }
+}
+
+test "the printout matches a rambler on winding streets" (seed: Int) {
+  night = Night.random(seed)
+  town = night.town()
+  pages = report.pages(town, plan.teams_of(town, night.text()))
+  for index, ramble in night.rambles { night.expect_team_page(ramble, pages[index]) }
+
+  lists = pages[3].split_text("\nBlocks ").list()[1..]
+  for index, (title, times) in [("missed: ", 0), ("counted twice: ", 2), ("counted once: ", 1)] {
+    night.expect_list(
+      lists[index].trim_prefix(title),
+      night.counted(times),
+      stretch => night.detail(stretch),
+    )
+  }
+}
+
+test "the random nights have every kind of sentence, block and area" {
+  nights = List.filled_by(80, seed => Night.random(seed))
+  sentences = nights.flat_map(night => night.rambles).flat_map(ramble => ramble.obeyed)
+  for words in [
+    "left", "right", "around", "Continue to", "Continue on", "Head", "the end", "the fork",
+    "passing",
+  ] {
+    expect sentences.count(sentence => sentence.text.contains(words) and sentence.walked.size > 1)
+      >= 10
+  }
+
+  stretches = nights.flat_map(night => night.stretches)
+  expect stretches.any(stretch => stretch.ways[0].from == stretch.ways[stretch.ways.size - 1].to)
+  expect nights.count(night => night.rambles.any(ramble => ramble.unread.size > 1)) >= 10
+  for times in 0..=2 {
+    expect nights.count(night => night.counted(times).size > 0) >= 10
+  }
+
+  for team in ["Box", "Wedge"] {
+    expect nights.count(night => night.missed_by(team) is some(missed) and missed.size > 0) >= 10
+  }
+}
