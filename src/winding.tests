@@ -1,10 +1,14 @@
 // Compares the program with the rambler, on random maps that have all that a grid lacks.
 import random { Rng }
+import extra/term_ui as ui
+import ./app { App }
 import ./city { City }
+import ./complete
 import ./fixtures { town_of }
 import ./plan
-import ./rambler { Ramble, Spot, Streets, Stretch, Way }
+import ./rambler { Opening, Ramble, Rambler, Spot, Streets, Stretch, Way, goals, street_names }
 import ./report
+import ./view
 
 // `outline` is a box between two spots, or a triangle.
 data District { name: Text, outline: List<Spot> }
@@ -179,6 +183,97 @@ test "the printout matches a rambler on winding streets" (seed: Int) {
       night.counted(times),
       stretch => night.detail(stretch),
     )
+  }
+}
+
+// Returns the streets and other goals that are offered after the text, once each is accepted.
+fn completed(town: City, before: Str) -> List<Text> {
+  var found = List<Text>()
+  for suggestion in complete.suggestions(town, before) {
+    expect suggestion.typed_size == 0 and suggestion.text.trim_end() == suggestion.label
+    found.push(suggestion.label)
+  }
+
+  found.sorted()
+}
+
+fn Night.expect_completions(self, town: City, before: Str, from: Rambler, compass: Int) {
+  var openings: List<Opening> = [:onward, :around]
+  for kind in 0..4 {
+    var possible = List<Text>(), words = ""
+    for street in street_names {
+      opening = [
+        Opening.onward_on(street),
+        :turn("left", street),
+        :turn("right", street),
+        :head(compass, street),
+      ][kind]
+      words = opening.words().trim_suffix(street)
+      if @streets.obey(from, opening, none) is none { continue }
+      possible.push(street)
+      openings.push(opening)
+    }
+
+    expect completed(town, before + words) == possible.sorted()
+  }
+
+  for opening in openings {
+    expect completed(town, "{before}{opening.words()} to ")
+      == goals.filter(goal => @streets.obey(from, opening, goal) is not none).sorted()
+  }
+}
+
+test "at any point of a walk, just what the rambler can reach is completed" (seed: Int, pick: u8) {
+  night = Night.random(seed)
+  town = night.town()
+
+  // The team before has to make no difference, even if its trace has stopped.
+  ramble = night.rambles[1]
+  var before = "{night.rambles[0].text()}Team Box\n"
+  for index, sentence in ramble.obeyed {
+    before += "{sentence.text}{if pick % 2 == 0 { "\n" } else { " " }}"
+    if index % 3 == pick % 3 {
+      night.expect_completions(town, before, sentence.rambler, Int(pick) / 6 % 8)
+    }
+  }
+
+  if ramble.unread.size > 0 { expect completed(town, ramble.text()).is_empty() }
+}
+
+test "just the streets that meet once are completed in a start" (seed: Int) {
+  night = Night.random(seed)
+  town = night.town()
+  var firsts = List<Text>()
+  for first in street_names {
+    seconds = street_names.filter(second => night.streets.start(first, second, none) is not none)
+    expect completed(town, "Start at {first} and ") == seconds.sorted()
+    if not seconds.is_empty() { firsts.push(first) }
+  }
+
+  expect completed(town, "Start at ") == firsts.sorted()
+}
+
+test "the screen shows the rambler's totals, missed blocks and distances" (seed: Int, pick: u8) {
+  night = Night.random(seed)
+  ramble = night.rambles[pick % 3]
+  var state = App.new(night.town(), night.text()), session = ui.Session.new((240, 120))
+  state.move_caret(night.rambles[..pick % 3].sum(earlier => earlier.text().size) + "Team".size)
+  screen =
+    session.render((edit provider) => with ui.View = edit provider { view.show(edit state) }).text()
+
+  (once, missed, twice) = (night.counted(1), night.counted(0), night.counted(2))
+  expect screen.contains(" {once.size} once  ┄┄ {missed.size} missed  ══ {twice.size} twice ")
+  expect screen.contains(match night.missed_by(ramble.team) {
+    some(own) => "Missed in {ramble.team}: {own.size} "
+    none => "Missed in the whole map: {missed.size} "
+  })
+
+  rows = screen.lines().map(line => (line.split_text("│").get(1) else "").words().list().join(" "))
+  heading = rows.find("Team {ramble.team}") else panic("the caret's line is shown")
+  for index, sentence in ramble.obeyed.first_items(40) {
+    length = night.length(sentence.walked)
+    margin: Text = if length == 0 { "" } else { " {length.with_commas()} m" }
+    expect rows[heading + 1 + index] == sentence.text + margin
   }
 }
 
