@@ -12,6 +12,9 @@ pub type Document {
   path: Path,
   pub readonly saved: Text,  // the text as it was last read or saved
   on_disk: Text,             // the same, with the file's own line ends
+
+  // A save can fail after it has replaced the file, so the file may hold this text instead.
+  unconfirmed: Text? = none,
 }
 
 pub fn Document.read(path: Path) -> Document {
@@ -29,18 +32,26 @@ pub fn Document.read_or_begin(path: Path, template: Str) -> Document {
 // Saves the text if it has changed, unless that would overwrite someone else's work.
 pub fn Document.save(edit self, text: Str) {
   claim if fails { @saved == old @saved }
-  claim if succeeds and text != old @saved { io.update returned _ }
+  claim if succeeds { @saved == text and @unconfirmed is none }
+  claim if succeeds and (text != old @saved or old @unconfirmed is not none) {
+    io.update returned _
+  }
 
-  if text == @saved { return }
+  if text == @saved and @unconfirmed is none { return }
   io.update(@path, wait: 1s, had => {
+    if @unconfirmed is some(earlier) and had == earlier.bytes { @on_disk = earlier }
     if had is some(bytes) and bytes != @on_disk.bytes and bytes != text.bytes { fail Conflict {} }
+    @unconfirmed = text
     copy text.bytes
   })
 
-  (@saved, @on_disk) = (text, text)
+  (@saved, @on_disk, @unconfirmed) = (text, text, none)
 }
 
 pub fn Document.overwrite(edit self, text: Str) {
+  claim if succeeds { @saved == text and io.update returned _ }
+
+  @unconfirmed = text
   io.update(@path, wait: 1s, _ => copy text.bytes)
-  (@saved, @on_disk) = (text, text)
+  (@saved, @on_disk, @unconfirmed) = (text, text, none)
 }

@@ -53,6 +53,8 @@ fn open_editor(take town: City, path: Path) -> State {
 
 // Typing goes on after a failure, and the warning stays until a save works.
 fn save(edit state: State, is_forced: Bool) {
+  claim state.app.save_problem is not none or state.document.saved == state.app.text()
+
   text = state.app.text()
   state.app.save_problem = none
   (if is_forced { state.document.overwrite(text) } else { state.document.save(text) }) catch e {
@@ -120,6 +122,8 @@ fn run_on_screen(edit state: State, options: Options) -> ui.Ending {
 }
 
 fn save_at_exit(edit state: State) {
+  claim if succeeds { state.document.saved == state.app.text() }
+
   text = state.app.text()
   state.document.save(text) catch e {
     for line in text.lines() { Console.print(printf.replace_control_chars(line)) }
