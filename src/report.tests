@@ -65,3 +65,9 @@ test "a file can't send escape codes to the terminal or the printer" {
   town = riverside()
   expect not printout(town, plan.teams_of(town, "Team \x1b[2J")).contains("\x1b")
 }
+
+test "the printout is every page, each on a new sheet" {
+  town = riverside()
+  teams = plan.teams_of(town, sample.utf8_lossy())
+  expect printout(town, teams).split_text("\u{c}\n").map(page => "{page}") == pages(town, teams)
+}
