@@ -82,6 +82,23 @@ test "the totals follow each key" {
   expect desk.press(", j\t").contains("2 once  ┄┄ 27 missed  ══ 0 twice")
 }
 
+test "a line's distance is that of all its sentences" {
+  var desk = Desk.new("{started}Turn left on Alder to Second. Continue to Fourth.\n")
+  expect desk.press("").contains(" 360 m│")
+}
+
+test "the first missed blocks are named, and the rest are counted" {
+  var desk = Desk.new("{started}Turn left on Alder to Second.")
+  (_, some(panel)) = desk.press("").cut_text("Missed in West: 16 ") else panic("there's no list")
+  expect panel.lines()[1..6].map(line => "{line.split_text("│").list()[3].trim()}") == [
+    "Alder from Second to Third",
+    "Birch from First to Second",
+    "Birch from Second to Third",
+    "Cedar from First to Second",
+    "and 12 more (F2)",
+  ]
+}
+
 const some_keys = [
   "\t",
   "\t\t\t",
