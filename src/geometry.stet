@@ -90,10 +90,10 @@ pub proof fn sides_are_the_walkers_own(
   }
 
   square = dot(heading, heading)
-  prove square > 0
+
+  // The two products that `side_of` compares are the paces, times one positive factor.
   prove scale * dot(heading, way) == forward * square
-  prove scale * cross(heading, way) == leftward * square
-  same_sign(scale, dot(heading, way), square, forward)
+    and scale * cross(heading, way) == leftward * square
   same_sign(scale, dot(heading, way) + 2 * cross(heading, way), square, forward + 2 * leftward)
   same_sign(scale, dot(heading, way) - 2 * cross(heading, way), square, forward - 2 * leftward)
 }

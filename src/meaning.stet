@@ -1,4 +1,4 @@
-// What each sentence has to make a walker do, for the claims in walker.stet. This is written apart
+// What each sentence has to make a walker do, for the claims about walks. This is written apart
 // from the walker's code on purpose, so that one slip can't change both.
 import ./city { City, CornerId, Step, StreetId }
 import ./geometry { Compass, Side, Vector, side_of }
@@ -56,6 +56,7 @@ pub spec fn is_nearest_way(exits: [Step], street: StreetId, compass: Compass, ex
     }) == 1
 }
 
+// Two nearest ways would each have to be plainly nearer than the other.
 pub proof fn one_way_is_nearest(exits: [Step], street: StreetId, compass: Compass) {
   claim every a in exits {
     every b in exits {
@@ -66,12 +67,10 @@ pub proof fn one_way_is_nearest(exits: [Step], street: StreetId, compass: Compas
   } by {
     prove not compass.is_plainly_nearer(a.leaving, a.leaving)
     prove compass.is_plainly_nearer(a.leaving, b.leaving)
-    prove not compass.is_plainly_nearer(b.leaving, b.leaving)
-    prove compass.is_plainly_nearer(b.leaving, a.leaving)
   }
 }
 
-pub spec fn ways_on(town: City, step: Step) -> [Step] {
+spec fn ways_on(town: City, step: Step) -> [Step] {
   exits_at(town, step.to)
     .filter(exit => exit.street == step.street)
     .filter(exit => exit != step.reversed())

@@ -40,8 +40,6 @@ pub fn Walk.of(town: City, moves: [Move]) -> Walk {
 
   var legs = List<Leg>()
   for move in moves {
-    invariant has_no_jump(town, legs)
-
     leg = follow(town, pose_after(legs, legs.size), move) catch refusal {
       return Walk { legs, refusal }
     }

@@ -286,7 +286,6 @@ fn step_after(town: City, step: Step) -> Step? {
   claim every next: Step { meaning.leads_to(town, step, next) == (result == next) }
 
   ways = town.exits_on(step.to, step.street).filter(exit => exit != step.reversed())
-  prove ways == meaning.ways_on(town, step)
   if ways is [only] { only } else { only_exit(ways, step.arriving, :ahead) }
 }
 
