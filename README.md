@@ -48,10 +48,10 @@ Proved, for every call that returns:
 - **The trace.** It follows a team's sentences in order, and ends at the first that can't be followed. A sentence isn't followed if two of the readings that were found for it differ. Finding the sentences and their readings, including the words that mark passing through, is only tested.
 - **The tally.** A block is missed, once or twice just when all teams together count it no times, one time or more. Passing through adds nothing, and a block that nobody counts is always missed.
 - **Completion.** Given where the walker is and what the sentence says so far, a street is offered just when the sentence can be walked with it and its name fits the letters typed. Finding those two from the text, matching the letters and inserting the name are only tested.
-- **The pages.** A sentence that walks is printed with the sum of its blocks' lengths, and so are a team's two totals. A team's page ends with just the missed blocks of its area. The last page has each block in the one list that its tally names, under the right count. A block's own length and name, which blocks are in an area, who is said to count a block, and the rest of the wording are only tested.
+- **The pages.** A sentence that walks is printed with the sum of its blocks' lengths, and so are a team's two totals. A team's page ends with just the missed blocks of its area. The last page has each block in the one list that its tally names, under the right count. A block's own length and name, which blocks are in an area, who is said to count a block, the rest of the wording and joining the pages into the printout are only tested.
 - **The screen.** After any key, the text of the three totals and the list of missed blocks come from the tally of the editor's sentences, and the walk to be drawn is a beginning of the trace. That those sentences keep up with the text, the distances in the margin and all drawing are only tested.
 - **Saving.** After each save the editor either has a warning to show or has recorded the current text as saved, and it records a change only after a write has succeeded. What's written, and when, is only tested.
 
 The tests compare the program with two separate models of a walker. One is on a grid, at several angles. The other is on random maps with bends, forks, loops, dead ends, changes of name and areas, and checks the printed directions and lists, the completions in mid-walk and the screen's numbers. Saving is tested after a signal, on a full or failing disk and with two editors on one file.
 
-Checked only at run time: that an id belongs to the map, and that a sum fits in a number. Either would be a panic, and not a wrong answer.
+Checked only at run time: that an index is in range and that a sum doesn't overflow. Nothing proves that the program never panics.
