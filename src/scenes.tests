@@ -1,7 +1,9 @@
 // These tests run whole copies of the program on a simulated machine.
 import tasks
 import extra/tui
-import server/scenarios { HostProcess, becomes_true, read_file, start_command }
+import server/scenarios {
+  HostProcess, becomes_true, read_file, remove_file, start_command, write_file,
+}
 import ./fixtures
 import ./main
 
@@ -52,5 +54,28 @@ test "two editors don't overwrite each other unless they're told to" with scenar
     first.type_text("\x11")
     expect second.wait_for_exit(5s) == 0 and first.wait_for_exit(5s) == 0
     expect read_file("walks.txt") == "Note: two"
+  })
+}
+
+test "a file that's removed after the last save is written again" with scenarios {
+  with_files(() => {
+    editor = start_editor()
+    editor.type_text(" kept")
+    _ = tasks.sleep(3s)
+    remove_file("walks.txt")
+    editor.type_text("\x13\x11")
+    expect editor.wait_for_exit(5s) == 0 and read_file("walks.txt") == "Note: kept"
+  })
+}
+
+test "a file that's emptied after the last save doesn't take the text with it" with scenarios {
+  with_files(() => {
+    editor = start_editor()
+    editor.type_text(" kept")
+    _ = tasks.sleep(3s)
+    write_file("walks.txt", "")
+    expect comes_to_show(editor, "Not saved: another program has changed the file")
+    editor.type_text("\x11")
+    expect editor.wait_for_exit(5s) == 1 and comes_to_show(editor, "Note: kept")
   })
 }
