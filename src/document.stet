@@ -37,6 +37,9 @@ pub fn Document.save(edit self, text: Str) {
     io.update returned _
   }
 
+  // The harm: a save is taken for done, though the file has gone or changed since it was last seen.
+  claim if succeeds { io.update returned _ or any io.read returned seen { seen == @on_disk.bytes } }
+
   if text == @saved and @unconfirmed is none { return }
   io.update(@path, wait: 1s, had => {
     if @unconfirmed is some(earlier) and had == earlier.bytes { @on_disk = earlier }

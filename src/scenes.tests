@@ -79,3 +79,46 @@ test "a file that's emptied after the last save doesn't take the text with it" w
     expect editor.wait_for_exit(5s) == 1 and comes_to_show(editor, "Note: kept")
   })
 }
+
+type Happening = typing | ctrl_s | pause | removal | replacement
+
+test "whatever happens to the file, the editor ends with its text saved or printed" with scenarios {
+  happenings = [each(Happening.all), each(Happening.all), each(Happening.all)]
+  with_files(() => {
+    editor = start_editor()
+    var text = "Note:", file: Text? = "Note:", is_used = false
+    for happening in happenings {
+      match happening {
+        :typing => {
+          editor.type_text("x")
+          (text, is_used) = (text + "x", true)
+        }
+        :ctrl_s => {
+          editor.type_text("\x13")
+          is_used = true
+        }
+        :pause => _ = tasks.sleep(3s)
+        :removal => {
+          remove_file("walks.txt")
+          file = none
+        }
+        :replacement => {
+          write_file("walks.txt", "Theirs")
+          file = "Theirs"
+        }
+      }
+
+      _ = tasks.sleep(130ms)
+    }
+
+    editor.type_text("\x11")
+    ending = (editor.wait_for_exit(5s), read_file("walks.txt"))
+    if not is_used {
+      expect ending == (0, file)
+    } else if file == "Theirs" {
+      expect ending == (1, file) and editor.terminal_output().contains("{text}\r\n")
+    } else {
+      expect ending == (0, text)
+    }
+  })
+}
