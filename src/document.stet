@@ -15,6 +15,7 @@ pub type Document {
 
   // A save can fail after it has replaced the file, so the file may hold this text instead.
   unconfirmed: Text? = none,
+  has_tried_to_save: Bool = false,
 }
 
 pub fn Document.read(path: Path) -> Document {
@@ -29,7 +30,14 @@ pub fn Document.read_or_begin(path: Path, template: Str) -> Document {
   }
 }
 
-// Saves the text if it has changed, unless that would overwrite someone else's work.
+// Returns whether the directions have only been looked at, so that there's nothing to lose.
+pub fn Document.is_untouched(self, text: Str) -> Bool {
+  claim if result { @saved == text }
+
+  not @has_tried_to_save and text == @saved
+}
+
+// Makes sure that the file has this text, unless that would overwrite someone else's work.
 pub fn Document.save(edit self, text: Str) {
   claim if fails { @saved == old @saved }
   claim if succeeds { @saved == text and @unconfirmed is none }
@@ -38,9 +46,17 @@ pub fn Document.save(edit self, text: Str) {
   }
 
   // The harm: a save is taken for done, though the file has gone or changed since it was last seen.
-  claim if succeeds { io.update returned _ or any io.read returned seen { seen == @on_disk.bytes } }
+  claim if succeeds {
+    io.update returned _ or any io.read returned seen { seen == @on_disk.bytes }
+  }
 
-  if text == @saved and @unconfirmed is none { return }
+  @has_tried_to_save = true
+  if text == @saved and @unconfirmed is none {
+    // This runs every few seconds, and a read is much lighter than an update's lock and sync.
+    is_intact = (io.read(@path) == @on_disk.bytes) catch io.Error { reason: :missing, .. } { false }
+    if is_intact { return }
+  }
+
   io.update(@path, wait: 1s, had => {
     if @unconfirmed is some(earlier) and had == earlier.bytes { @on_disk = earlier }
     if had is some(bytes) and bytes != @on_disk.bytes and bytes != text.bytes { fail Conflict {} }

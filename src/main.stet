@@ -97,7 +97,10 @@ fn print_from_editor(edit state: App, options: Options) {
 fn show(edit state: State, options: Options) {
   view.show(edit state.app)
   if ui.is_pressed(:char('p'), mods: :ctrl) { print_from_editor(edit state.app, options) }
-  if ui.every("save", save_interval) { save(edit state, is_forced: false) }
+  if ui.every("save", save_interval) and not state.document.is_untouched(state.app.text()) {
+    save(edit state, is_forced: false)
+  }
+
   if ui.is_pressed(:char('s'), mods: :ctrl) { save(edit state, is_forced: false) }
   if state.app.save_problem is not none and ui.is_pressed(:char('o'), mods: :ctrl) {
     save(edit state, is_forced: true)
@@ -125,6 +128,7 @@ fn save_at_exit(edit state: State) {
   claim if succeeds { state.document.saved == state.app.text() }
 
   text = state.app.text()
+  if state.document.is_untouched(text) { return }
   state.document.save(text) catch e {
     for line in text.lines() { Console.print(printf.replace_control_chars(line)) }
     fail Failure { message: "can't save the directions, so they're printed above: {e}" }

@@ -51,8 +51,9 @@ test "two editors don't overwrite each other unless they're told to" with scenar
     expect read_file("walks.txt") == "Note: one"
 
     second.type_text("\x0f\x11")
+    expect second.wait_for_exit(5s) == 0
     first.type_text("\x11")
-    expect second.wait_for_exit(5s) == 0 and first.wait_for_exit(5s) == 0
+    expect first.wait_for_exit(5s) == 1 and first.terminal_output().contains("Note: one\r\n")
     expect read_file("walks.txt") == "Note: two"
   })
 }
