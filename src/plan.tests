@@ -60,3 +60,21 @@ test "an earlier result doesn't change how a text is read" {
   text = "{west}Team East\nTurn around.\n{west}"
   expect teams_of(town, text, earlier) == teams_of(town, text)
 }
+
+test "a period in a name doesn't end the sentence just because the map leaves it out" {
+  town = fixtures.town_of("""
+    street Main St: 0,0 100,0 200,0
+    street First: 0,0 0,100
+    street St Mary: 100,0 100,100
+    street Elm Ave: 200,0 200,100
+    """)
+  (text, purpose) = each(
+    (
+      "Start at Main St and First facing east. Continue to Elm Ave., just passing through.",
+      "passing",
+    ),
+    ("Start at Main St. and First facing east. Continue to St. Mary.", "counting"),
+  )
+  traced = teams_of(town, text)[0].walk
+  expect traced.refusal is none and traced.legs.size == 2 and traced.legs[1].purpose.name == purpose
+}
