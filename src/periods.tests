@@ -1,0 +1,68 @@
+// A period may end a sentence or shorten a word of a name. These tests mix the two.
+import random { Rng }
+import ./city { City }
+import ./fixtures { street, town_of }
+import ./plan
+import ./walker { Move }
+
+// Some begin or end with another's words, and some have a word that could open a sentence.
+const names: List<Text> = [
+  "Main St", "Main St West", "N Main St", "St Thomas", "Elm Ave", "King Jr Walk", "Broadway",
+]
+
+fn with_some_periods(edit rng: Rng, name: Str) -> Text {
+  var spelled = List<Text>()
+  for word in name.words() {
+    spelled.push(if rng.chance(0.4) { "{word}." } else { word })
+  }
+
+  spelled.join(" ")
+}
+
+// Each street crosses the one before it, like a flight of stairs.
+fn stairs(spellings: [Text]) -> City {
+  var text = ""
+  for at, name in spellings {
+    text += "street {name}: {(at + 1) / 2},{at / 2} {at / 2 + 1},{(at + 1) / 2}\n"
+  }
+
+  town_of(text)
+}
+
+fn random_town(edit rng: Rng) -> City {
+  var spellings = List<Text>()
+  for name in names { spellings.push(with_some_periods(edit rng, name)) }
+  stairs(spellings)
+}
+
+fn random_sentence(edit rng: Rng, town: City) -> (Text, Move) {
+  one = with_some_periods(edit rng, names[rng.below(names.size)])
+  other = with_some_periods(edit rng, names[rng.below(names.size)])
+  (a, b) = (street(town, one), street(town, other))
+  match rng.below(8) {
+    0 => ("Start at {one} and {other}", :start(a, b, none))
+    1 => ("Start at {one} & {other} facing north", :start(a, b, :north))
+    2 => ("Turn left on {one}", :face(:turn(:left, a)))
+    3 => ("Head east on {one} to {other}", :walk(:head(:east, a), :street(b), :counting))
+    4 => ("Continue on {one} and continue to the end", :walk(:onward_on(a), :end, :counting))
+    5 => ("Continue to {one}", :walk(:onward, :street(a), :counting))
+    6 => ("Continue to {one}, just passing through", :walk(:onward, :street(a), :passing))
+    else => ("Then turn around to {one} (passing through)", :walk(:around, :street(a), :passing))
+  }
+}
+
+fn with_full_stop(text: Str) -> Text {
+  if text.ends_with(".") { text } else { "{text}." }
+}
+
+test "a line means the same whatever periods its names have, there or on the map" (seed: Int) {
+  var rng = random.new(seed), line = "", moves = List<Move>()
+  town = random_town(edit rng)
+  for _ in 0..4 {
+    (sentence, move) = random_sentence(edit rng, town)
+    line += "{with_full_stop(sentence)} "
+    moves.push(move)
+  }
+
+  expect plan.teams_of(town, line)[0].sentences.map(sentence => sentence.move) == moves
+}
