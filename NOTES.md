@@ -26,6 +26,7 @@
 - A block is in an area if its middle point, or the spot halfway between its two middle points, is inside or on the edge. One that's in no area is still reported.
 - Each block's length is rounded to a whole unit, and longer distances are sums of those.
 - Names match whatever their case, and whatever periods, commas, colons, semicolons or parentheses they have. They can't be shortened.
+- A period doesn't end a sentence if the next word carries it on, as in "Main St. and First" or "Continue to Fifth. Just passing through".
 - A map is refused if a street is joined to no other, two stretches leave a point in exactly one direction, an area has no blocks, or a street is called "The End" or "The Fork". A line that begins with # is a comment.
 - Changes are saved every two seconds and at exit. From the first change or Ctrl-S on, a file that's removed is written again, and one that another program has changed gets a warning and isn't overwritten until Ctrl-O. Text that can't be saved at exit is printed, and the exit code is 1.
 - The printout replaces an earlier one, but never the map or the directions.

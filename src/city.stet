@@ -1,6 +1,6 @@
 // The street network: corners, the blocks between them, and the teams' areas.
 import ./geometry { Compass, Point, Vector }
-import ./words
+import ./words { Word }
 
 pub type StreetId = index of City.streets
 pub type CornerId = index of City.corners
@@ -52,7 +52,8 @@ pub type City {
   pub readonly blocks: List<Block> = [],
   pub readonly areas: List<Area> = [],
   pub readonly most_words_in_a_name: Size = 0,
-  abbreviations: Map<Text, Set<Text>> = Map(),
+  abbreviations: Set<Text> = Set(),
+  next_words: Map<Text, Set<Text>> = Map(),
   streets_by_key: Map<Text, StreetId> = Map(),
   corners_by_point: Map<Point, CornerId> = Map(),
   areas_by_key: Map<Text, Size> = Map(),
@@ -134,8 +135,13 @@ pub fn City.find_area(self, name: Str) -> read Area? {
   @areas[try @areas_by_key.get(words.key(name))]
 }
 
-// If some street's name has a period after this word, returns the words that follow it in a name.
-pub fn City.words_after_abbreviation(self, key: Str) -> read Set<Text>? { @abbreviations.get(key) }
+// Returns whether some street's name has a period after this word.
+pub fn City.is_abbreviation(self, word: Word) -> Bool { @abbreviations.has(word.key) }
+
+// Returns the keys of the words that can come next in a street's name that begins with these.
+pub fn City.words_after(self, beginning: [Word]) -> List<Text> {
+  @next_words.get(words.joined(beginning))?.keys() else []
+}
 
 pub fn City.street_name(self, street: StreetId) -> Str { @streets[street].name }
 
@@ -207,9 +213,10 @@ pub fn City.add_street(edit self, name: Str) -> StreetId {
 
   @most_words_in_a_name = max(@most_words_in_a_name, name_words.size)
   for index, word in name_words {
-    if not name[word.end..].starts_with(".") { continue }
-    edit followers = @abbreviations.get_or_insert(word.key, Set())
-    if name_words.get(index + 1) is some(next) { followers.add(next.key) }
+    if name[word.end..].starts_with(".") { @abbreviations.add(word.key) }
+    if index > 0 {
+      @next_words.get_or_insert(words.joined(name_words[..index]), Set()).add(word.key)
+    }
   }
 
   @streets.push(Street { name })

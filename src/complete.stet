@@ -112,7 +112,7 @@ fn suggestion_of(town: City, pose: Pose, choice: Choice, typed: Typed) -> Sugges
 fn unfinished_sentence(town: City, line: Str) -> Str {
   (start, _) = grammar.split_sentences(town, line).last() else return ""
   last = words.split(line).last() else panic("a sentence has a word")
-  is_over = line[last.end..].contains(".") and town.words_after_abbreviation(last.key) is none
+  is_over = line[last.end..].contains(".") and not town.is_abbreviation(last)
   if is_over { "" } else { line[start..] }
 }
 

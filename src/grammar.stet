@@ -87,6 +87,10 @@ pub fn Draft.phrases(self) -> List<Phrase> {
   }
 }
 
+fn Draft.wants_a_street(self) -> Bool {
+  self is :wants_first_street | :wants_second_street(_) | :wants_street(_) | :wants_goal(_)
+}
+
 // Returns the draft after this street is named, or none if a street can't come next.
 pub fn Draft.after_street(self, street: StreetId) -> Draft? {
   match self {
@@ -194,7 +198,7 @@ pub fn split_sentences(town: City, line: Str) -> List<(Size, Size)> {
     next = all.get(index + 1)
     gap = line[word.end..(next?.start else line.size)]
     if next is some(following)
-        and not (gap.contains(".") and can_end_between(town, word, following)) {
+        and not (gap.contains(".") and is_full_stop(town, all[first..index + 1], following)) {
       continue
     }
 
@@ -205,10 +209,33 @@ pub fn split_sentences(town: City, line: Str) -> List<(Size, Size)> {
   spans
 }
 
-// A period that could belong to a name, as in "St. Mary", ends a sentence only if another opens.
-fn can_end_between(town: City, word: Word, next: Word) -> Bool {
-  followers = town.words_after_abbreviation(word.key) else return true
-  if followers.has(next.key) { return false }
-  next.key == "then"
-    or openings.any(opening => opening.keys.any(key => key.starts_with("{next.key} ")))
+// Returns whether a period after these words ends their sentence. It may only shorten a word of a
+// name, as in "St. Mary" or "Main St. and First", whether or not the map has it there.
+fn is_full_stop(town: City, before: [Word], next: Word) -> Bool {
+  var is_whole = false, in_names = List<Text>(), in_phrases = List<Text>()
+  for reading in readings(town, before) {
+    unread = before[reading.word_count..]
+    if unread.is_empty() {
+      if reading.draft.move() is not none { is_whole = true }
+      in_phrases.append(reading.draft.phrases().flat_map(option => option.keys))
+    } else if reading.draft.wants_a_street() {
+      in_names.append(town.words_after(unread))
+    }
+  }
+
+  is_abbreviation = town.is_abbreviation(before[before.size - 1])
+
+  // "King Jr. Walk" is one name. But if the map has no "River.", then "River. Walk" is two
+  // sentences, even beside a River Walk.
+  if opens_with("{next.key} ") {
+    return not in_names.has(next.key) or (is_whole and not is_abbreviation)
+  }
+
+  // The next word may be only half typed.
+  not is_abbreviation and not (in_names + in_phrases).any(key => key.starts_with(next.key))
+}
+
+fn opens_with(letters: Str) -> Bool {
+  "then ".starts_with(letters)
+    or openings.any(opening => opening.keys.any(key => key.starts_with(letters)))
 }

@@ -59,6 +59,16 @@ test "a name isn't cut at a word that could open a sentence" {
   expect split_sentences(town, "Start at King Jr. Walk and B").size == 1
 }
 
+test "a sentence may open with a word that follows a period in another street's name" {
+  town = fixtures.town_of("""
+    street Canal St. Walk: 0,0 9,0
+    street Elm St.: 0,0 0,9
+    street River: 0,0 -9,0
+    street River Walk: 0,0 0,-9
+    """)
+  expect split_sentences(town, "Turn left on {each("Elm St", "River")}. Walk to the end.").size == 2
+}
+
 test "a sentence that could mean two things isn't read as either" {
   town = fixtures.town_of("""
     street Road: 0,0 100,0
