@@ -86,3 +86,12 @@ test "a street is completed exactly when the sentence could be walked with it" {
     }
   }
 }
+
+test "a name's last period can be the full stop too" {
+  town = oddville()
+  ended = "Start at Main and Lollipop facing east. Continue to St. Éloi St."
+  expect after_tab(town, ended) == "{ended} Turn left on "
+  expect labels(town, ended).has(", just passing through")
+  expect labels(town, "{ended} Tu") == ["Turn left on", "Turn right on", "Turn around"]
+  expect plan.teams_of(town, "{ended} Tu")[0].walk.legs.size == 2
+}
