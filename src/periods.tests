@@ -1,9 +1,11 @@
 // A period may end a sentence or shorten a word of a name. These tests mix the two.
 import random { Rng }
 import ./city { City }
+import ./complete
 import ./fixtures { street, town_of }
 import ./plan
 import ./walker { Move }
+import ./words
 
 // Some begin or end with another's words, and some have a word that could open a sentence.
 const names: List<Text> = [
@@ -65,4 +67,40 @@ test "a line means the same whatever periods its names have, there or on the map
   }
 
   expect plan.teams_of(town, line)[0].sentences.map(sentence => sentence.move) == moves
+}
+
+fn labels(town: City, before: Str) -> List<Text> {
+  complete.suggestions(town, before).map(each => "{each.label.replace(".", "")}")
+}
+
+fn leg_count(town: City, text: Str) -> Int {
+  plan.teams_of(town, text).sum(team => team.walk.legs.size)
+}
+
+// This follows suggestions on a map with no periods, and types the same words on one that has some.
+test "periods in names never get in the way of typing a walk" (seed: Int) {
+  var rng = random.new(seed), plain_text = "", text = "", finished = 0
+  (plain, town) = (stairs(names), random_town(edit rng))
+  for _ in 0..20 {
+    offered = complete.suggestions(plain, plain_text)
+    choice = rng.choice(offered)
+    if choice is none or choice?.label == "." {
+      (plain_text, text) = ("{plain_text}. ", "{with_full_stop(text.trim_end())} ")
+      finished = leg_count(plain, plain_text)
+      continue
+    }
+
+    // The harm: a Tab too many marks a stretch as passing through.
+    expect labels(town, text).first() != ", just passing through"
+
+    label = choice?.label else panic("there's a choice")
+    spelled: Text =
+      town.find_street(words.key(label)).map(id => "{town.street_name(id)}") else label
+    for typed in 0..spelled.trim_suffix(".").size {
+      before = "{text}{spelled[..typed]}"
+      expect labels(town, before).has(label) and leg_count(town, before) >= finished
+    }
+
+    (plain_text, text) = ("{plain_text}{label} ", "{text}{spelled} ")
+  }
 }
