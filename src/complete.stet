@@ -48,7 +48,11 @@ spec fn is_name_of(town: City, street: StreetId, label: Text) -> Bool {
 pub fn suggestions(town: City, before: Str) -> List<Suggestion> {
   line = before.cut_last('\n').1 else before
   if plan.kind_of(line) is not :sentences { return [] }
-  sentence = unfinished_sentence(town, line)
+  unfinished_starts(town, line).flat_map(start => ways_to_go_on(town, before, line, line[start..]))
+}
+
+// The sentence is the end of the line, which is the end of `before`.
+fn ways_to_go_on(town: City, before: Str, line: Str, sentence: Str) -> List<Suggestion> {
   pose = final_pose(town, before[..before.size - sentence.size]) else return []
   typed_words = words.split(sentence)
 
@@ -108,12 +112,29 @@ fn suggestion_of(town: City, pose: Pose, choice: Choice, typed: Typed) -> Sugges
   }
 }
 
-// Returns the sentence at the end of the line, which is empty just after a full stop.
-fn unfinished_sentence(town: City, line: Str) -> Str {
-  (start, _) = grammar.split_sentences(town, line).last() else return ""
-  last = words.split(line).last() else panic("a sentence has a word")
-  is_over = line[last.end..].contains(".") and not town.is_abbreviation(last)
-  if is_over { "" } else { line[start..] }
+// Returns where the sentence that's being typed starts, which is the line's end after a full stop.
+// A period such as that of "Oak St." may or may not be one. Then there are two, the likelier first.
+fn unfinished_starts(town: City, line: Str) -> List<Size> {
+  spans = grammar.split_sentences(town, line)
+  (start, _) = spans.last() else return [line.size]
+  all = words.split(line)
+  last = all[all.size - 1]
+  gap = line[last.end..].trim_end()
+  if not gap.contains(".") or gap.ends_with(",") or gap.ends_with("(") {
+    // The W of "Oak St. W" may begin "Walk" or "West".
+    is_in_doubt = last.start == start and spans.size > 1 and town.is_abbreviation(all[all.size - 2])
+    return if is_in_doubt { [start, spans[spans.size - 2].0] } else { [start] }
+  }
+
+  match grammar.parse(town, line[start..]) {
+    :unreadable(_) if town.is_abbreviation(last) or not town.words_after([last]).is_empty() => [
+      start,
+    ]
+    _ if not town.is_abbreviation(last) => [line.size]
+    // The next sentence comes first, so that a Tab too many doesn't mark this as passing through.
+    :walk(..) => [line.size, start]
+    else => [start, line.size]
+  }
 }
 
 // Returns where the last team's walker is after this text, or none if the trace has stopped.

@@ -95,3 +95,10 @@ test "a name's last period can be the full stop too" {
   expect labels(town, "{ended} Tu") == ["Turn left on", "Turn right on", "Turn around"]
   expect plan.teams_of(town, "{ended} Tu")[0].walk.legs.size == 2
 }
+
+test "a sentence is completed past a period that the map leaves out" {
+  town = fixtures.town_of("street St Mary: 0,0 9,0\nstreet Elm Ave: 0,0 0,9")
+  expect after_tab(town, "Start at St.") == "Start at St Mary "
+  there = "Start at St. Mary and Elm Ave. Head east on St. Mary to the end."
+  expect labels(town, "{there} Turn around to Elm Ave.,") == [".", ", just passing through"]
+}

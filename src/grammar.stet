@@ -232,6 +232,7 @@ fn is_full_stop(town: City, before: [Word], next: Word) -> Bool {
   }
 
   // The next word may be only half typed.
+  if is_whole and not in_names.has(next.key) and opens_with(next.key) { return true }
   not is_abbreviation and not (in_names + in_phrases).any(key => key.starts_with(next.key))
 }
 

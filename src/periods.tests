@@ -82,7 +82,9 @@ test "periods in names never get in the way of typing a walk" (seed: Int) {
   var rng = random.new(seed), plain_text = "", text = "", finished = 0
   (plain, town) = (stairs(names), random_town(edit rng))
   for _ in 0..20 {
-    offered = complete.suggestions(plain, plain_text)
+    // One that replaces more than a space lengthens the last name, which could have been picked
+    // then.
+    offered = complete.suggestions(plain, plain_text).filter(each => each.typed_size <= 1)
     choice = rng.choice(offered)
     if choice is none or choice?.label == "." {
       (plain_text, text) = ("{plain_text}. ", "{with_full_stop(text.trim_end())} ")
