@@ -78,3 +78,24 @@ test "a period in a name doesn't end the sentence just because the map leaves it
   traced = teams_of(town, text)[0].walk
   expect traced.refusal is none and traced.legs.size == 2 and traced.legs[1].purpose.name == purpose
 }
+
+test "words that could be one sentence or two stop the trace" {
+  town = fixtures.town_of("""
+    street First: 0,0 0,100
+    street Canal St.: 0,0 -100,0
+    street Canal St. Walk: 0,0 -100,40
+    street Oak: -100,0 -100,40
+    """)
+  start = "Start at First and Canal St. facing north."
+  expect teams_of(town, "{start} Turn left on Canal St. Walk to Oak.")[0].walk.refusal
+    is some(:unreadable(_))
+
+  // Each meaning can still be said.
+  (text, length) = each(
+    ("Turn left on Canal St. Continue to Oak.", 100),
+    ("Turn left on Canal St Walk to Oak.", 108),
+    ("Turn left on Canal St. Walk and continue to Oak.", 108),
+  )
+  legs = teams_of(town, "{start} {text}")[0].walk.legs
+  expect legs.flat_map(leg => leg.steps).map(step => town.blocks[step.block].length) == [length]
+}
