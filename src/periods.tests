@@ -31,9 +31,9 @@ fn stairs(spellings: [Text]) -> City {
   town_of(text)
 }
 
-fn random_town(edit rng: Rng) -> City {
+fn random_town(edit rng: Rng, more_names: [Text] = []) -> City {
   var spellings = List<Text>()
-  for name in names { spellings.push(with_some_periods(edit rng, name)) }
+  for name in names + more_names { spellings.push(with_some_periods(edit rng, name)) }
   stairs(spellings)
 }
 
@@ -67,6 +67,17 @@ test "a line means the same whatever periods its names have, there or on the map
   }
 
   expect plan.teams_of(town, line)[0].sentences.map(sentence => sentence.move) == moves
+}
+
+test "two sentences are never taken to mean something else, even if a name spans them" (seed: Int) {
+  var rng = random.new(seed)
+  town = random_town(edit rng, names.map(name => "{name} Walk"))
+  for _ in 0..10 {
+    (sentence, move) = random_sentence(edit rng, town)
+    line = "{with_full_stop(sentence)} Walk to the end."
+    moves = plan.teams_of(town, line)[0].sentences.map(each => each.move)
+    expect moves == [move, :walk(:onward, :end, :counting)] or moves is [:unreadable(_)]
+  }
 }
 
 fn labels(town: City, before: Str) -> List<Text> {
