@@ -17,7 +17,7 @@
 ## Other rules
 - A street within about 27 degrees of the walker's line is straight ahead or behind, and can't be turned onto. "Continue on" takes the first, and "Head" takes a hairpin.
 - "Head north" takes the street's branch that's nearest to north and within 45 degrees of it. It's refused if another is within about 6 degrees of being as near.
-- A sentence that could mean two things stops the trace, as does one that can't be read. So a walk can't start at two streets that meet more than once, and "Turn left on Road to Nowhere" has to be reworded if "Road", "Nowhere" and "Road to Nowhere" are all streets.
+- A sentence that could mean two things stops the trace, as does one that can't be read. So a walk can't start at two streets that meet more than once, and "Turn left on Road to Nowhere" has to be reworded if "Road", "Nowhere" and "Road to Nowhere" are all streets. So has "Turn left on Canal St. Walk to Oak" beside both a Canal St. and a Canal St. Walk.
 - "Continue to" follows the street around its bends, and stops at the first corner with the named street. Where the street forks it only goes straight ahead, and it never walks a block twice. If it can't get there, none of it counts.
 - A team may have a second "Start at", as after a drive, but that doesn't revive a trace that has stopped.
 - Two headings with one name are two teams that share an area. Sentences above the first heading are an unnamed team.

@@ -167,7 +167,7 @@ pub fn parse(town: City, text: Str) -> Move {
   })
 
   if moves.first() is some(move) {
-    if moves.all(other => other == move) { return move }
+    if moves.all(other => other == move) and not could_be_two(town, text, sentence) { return move }
     return :unreadable("It could mean two things, as these streets' names run together. Reword it.")
   }
 
@@ -175,6 +175,24 @@ pub fn parse(town: City, text: Str) -> Move {
   wanted = furthest.draft.expectation()
   stuck = sentence.get(furthest.word_count) else return :unreadable("It still needs {wanted}.")
   :unreadable("Expected {wanted}, not \"{text[stuck.start..stuck.end]}\".")
+}
+
+// Returns whether a period that's taken as part of a name could be a full stop instead.
+fn could_be_two(town: City, text: Str, sentence: [Word]) -> Bool {
+  for at in 1..sentence.size {
+    if text[sentence[at - 1].end..sentence[at].start].contains(".")
+        and is_a_sentence(town, sentence[..at])
+        and is_a_sentence(town, sentence[at..]) {
+      return true
+    }
+  }
+
+  false
+}
+
+fn is_a_sentence(town: City, sentence: [Word]) -> Bool {
+  readings(town, sentence)
+    .any(reading => reading.word_count == sentence.size and reading.draft.move() is not none)
 }
 
 fn Draft.expectation(self) -> Text {
@@ -212,17 +230,17 @@ pub fn split_sentences(town: City, line: Str) -> List<(Size, Size)> {
 // Returns whether a period after these words ends their sentence. It may only shorten a word of a
 // name, as in "St. Mary" or "Main St. and First", whether or not the map has it there.
 fn is_full_stop(town: City, before: [Word], next: Word) -> Bool {
-  var is_whole = false, in_names = List<Text>(), in_phrases = List<Text>()
+  var in_names = List<Text>(), in_phrases = List<Text>()
   for reading in readings(town, before) {
     unread = before[reading.word_count..]
     if unread.is_empty() {
-      if reading.draft.move() is not none { is_whole = true }
       in_phrases.append(reading.draft.phrases().flat_map(option => option.keys))
     } else if reading.draft.wants_a_street() {
       in_names.append(town.words_after(unread))
     }
   }
 
+  is_whole = is_a_sentence(town, before)
   is_abbreviation = town.is_abbreviation(before[before.size - 1])
 
   // "King Jr. Walk" is one name. But if the map has no "River.", then "River. Walk" is two
