@@ -56,6 +56,16 @@ test "blocks with one name are told apart" {
   expect pages_of(town, "")[0].contains("C from A to B (by 0,9 50,9), 50 m")
 }
 
+test "the halves of a divided road are told apart if they're drawn in opposite directions" {
+  town = town_of("""
+    street A: 0,-50 0,0
+    street B: 100,0 100,50
+    street Park: 0,0 50,20 100,0
+    street Park: 100,0 50,-20 0,0
+    """)
+  expect pages_of(town, "")[0].contains("Park from B to A (by 100,0 50,-20 0,0), 108 m")
+}
+
 test "a long sentence wraps, with its distance at the end" {
   rows = numbered(12, "word ".repeat(20), "5 m").lines().map(row => "{row}")
   expect rows.size == 2 and rows[0].starts_with(" 12. word") and rows[1].ends_with(" 5 m")
