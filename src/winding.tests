@@ -186,6 +186,20 @@ test "the printout matches a rambler on winding streets" (seed: Int) {
   }
 }
 
+test "a block is given with its points just when its street and ends fit another too" (seed: Int) {
+  town = Night.random(seed).town()
+  lines = report.pages(town, [])[0].lines().filter(line => line.starts_with("  "))
+  places = lines.map(line => {
+    (street, some(rest)) =
+      line.cut(',').0.cut_text(" (by ").0.cut_text(" from ") else panic("{line} names no block")
+    ("{street}", Set.of(rest.split_text(" to ").map(end => "{end}")))
+  })
+
+  for at, line in lines {
+    expect line.contains(" (by ") == (places.count(place => place == places[at]) > 1)
+  }
+}
+
 // Returns the streets and other goals that are offered after the text, once each is accepted.
 fn completed(town: City, before: Str) -> List<Text> {
   var found = List<Text>()
