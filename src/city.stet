@@ -192,10 +192,16 @@ pub fn City.distance_text(self, length: Int) -> Text {
 
 // Names a block as a person would, such as "Alder from First to Second".
 pub fn City.block_name(self, id: BlockId) -> Text {
+  (from, to) = @end_names(id)
+  "{@street_name(@blocks[id].street)} from {from} to {to}"
+}
+
+pub fn City.end_names(self, id: BlockId) -> (Text, Text) {
   block = @blocks[id]
-  from = @corner_name(block.from, block.street, block.to)
-  to = @corner_name(block.to, block.street, block.from)
-  "{@street_name(block.street)} from {from} to {to}"
+  (
+    @corner_name(block.from, block.street, block.to),
+    @corner_name(block.to, block.street, block.from),
+  )
 }
 
 // Names a corner for someone who walks to it along `street` from `origin`.

@@ -2,7 +2,7 @@
 import printf
 import unicode
 import unicode/wrapping
-import ./city { Area, BlockId, City }
+import ./city { Area, BlockId, City, StreetId }
 import ./coverage { Status, Visit }
 import ./explain
 import ./meaning
@@ -76,27 +76,35 @@ fn block_rows(town: City, teams: [Team]) -> List<BlockRow> {
   statuses = coverage.statuses(town.blocks.size, teams)
   visits = coverage.visits(teams)
   areas = area_names(town)
-  var name_counts = Map<Text, Int>()
-  for id: BlockId, _ in town.blocks { name_counts.increment(town.block_name(id)) }
+  var span_counts = Map<Span, Int>()
+  for id: BlockId, _ in town.blocks { span_counts.increment(Span.of(town, id)) }
   List.filled_by(town.blocks.size, at => {
     id = BlockId.at(town.blocks, at)
     BlockRow {
-      label: block_label(town, id, name_counts),
+      label: block_label(town, id, span_counts),
       detail: if statuses[at] is :missed { whose(areas[at]) } else { by_whom(teams, visits[id]) },
       status: statuses[at],
     }
   })
 }
 
-fn block_label(town: City, id: BlockId, name_counts: Map<Text, Int>) -> Text {
+// All that a block's name tells a reader. "From A to B" and "from B to A" say the same.
+data Span { street: StreetId, ends: (Text, Text) }
+
+fn Span.of(town: City, id: BlockId) -> Span {
+  (from, to) = town.end_names(id)
+  Span { street: town.blocks[id].street, ends: if from <= to { (from, to) } else { (to, from) } }
+}
+
+fn block_label(town: City, id: BlockId, span_counts: Map<Span, Int>) -> Text {
   claim result.starts_with(town.block_name(id))
   claim result.ends_with(", ".bytes + city.written_distance(town.unit, town.blocks[id].length))
 
   block = town.blocks[id]
   var label = town.block_name(id)
 
-  // The two halves of a divided road have one name, so their points have to tell them apart.
-  if name_counts[label] > 1 {
+  // The two halves of a divided road have one span, so their points have to tell them apart.
+  if span_counts[Span.of(town, id)] > 1 {
     label += " (by {block.points.map(point => "{point}").join(" ")})"
   }
 
