@@ -1,16 +1,16 @@
 #!/bin/sh
-# Prints a city of 45,300 blocks and 900 areas that are drawn in detail, as census tracts are. The
-# detail changes no block's area, and mustn't make the map slow to open. It takes about a second.
+# Prints a city of 45,300 blocks and 900 areas, drawn plainly and then in a surveyor's detail. The
+# detail changes no block, and mustn't make the map slow to open. Each run takes about a second.
 set -e
 
-# The argument is the distance between the points of an outline.
+# The arguments are the distances between the points of an outline, and between those of a street.
 print_city() {
-  awk -v step="$1" 'BEGIN {
+  awk -v step="$1" -v pace="$2" 'BEGIN {
     for (i = 0; i <= 15000; i += 100) {
       printf "street Row %d:", i
-      for (j = 0; j <= 15000; j += 100) printf " %d,%d", j, i
+      for (j = 0; j <= 15000; j += pace) printf " %d,%d", j, i
       printf "\nstreet Avenue %d:", i
-      for (j = 0; j <= 15000; j += 100) printf " %d,%d", i, j
+      for (j = 0; j <= 15000; j += pace) printf " %d,%d", i, j
       print ""
     }
     for (x = 0; x < 15000; x += 500) for (y = 0; y < 15000; y += 500) {
@@ -26,7 +26,9 @@ print_city() {
 }
 
 : > walks.txt
-print_city 500 > plain.txt
+print_city 500 100 > plain.txt
 grep -qx 'Blocks missed: 45300' plain.txt
-print_city 4 > detailed.txt
-cmp plain.txt detailed.txt
+for distances in '500 20' '4 100' '4 20'; do
+  print_city $distances > detailed.txt
+  cmp plain.txt detailed.txt
+done
