@@ -1,5 +1,5 @@
 // The street network: corners, the blocks between them, and the teams' areas.
-import ./geometry { Compass, Point, Vector }
+import ./geometry { Bounds, Compass, Point, Vector }
 import ./words { Word }
 
 pub type StreetId = index of City.streets
@@ -296,12 +296,14 @@ fn length_along(points: [Point]) -> Int {
 
 // An area has the blocks whose middles are in its outline or on its edge, so add the blocks first.
 pub fn City.add_area(edit self, name: Str, outline: [Point]) {
+  bounds = Bounds.of(outline)
   var blocks = List<BlockId>()
   for id: BlockId, block in @blocks {
     count = block.points.size
-    if geometry.encloses_midpoint(outline, block.points[(count - 1) / 2], block.points[count / 2]) {
-      blocks.push(id)
-    }
+    (a, b) = (block.points[(count - 1) / 2], block.points[count / 2])
+
+    // Most blocks are far away, and an outline may have hundreds of edges.
+    if bounds.has_midpoint(a, b) and geometry.encloses_midpoint(outline, a, b) { blocks.push(id) }
   }
 
   @areas_by_key[words.key(name)] = @areas.size

@@ -172,6 +172,29 @@ pub fn Compass.nearest(way: Vector) -> Compass {
   Compass.all.min_by(compass => compass.angle_to(way)) else panic("the compass has points")
 }
 
+// An upright rectangle, by its southwest and northeast corners.
+pub data Bounds { low: Point, high: Point }
+
+pub fn Bounds.of(points: [Point]) -> Bounds {
+  require points.size > 0
+
+  claim every point in points {
+    result.low.x <= point.x <= result.high.x and result.low.y <= point.y <= result.high.y
+  }
+
+  var low = points[0], high = points[0]
+  for point in points {
+    low = Point { x: min(low.x, point.x), y: min(low.y, point.y) }
+    high = Point { x: max(high.x, point.x), y: max(high.y, point.y) }
+  }
+
+  Bounds { low, high }
+}
+
+pub fn Bounds.has_midpoint(self, a: Point, b: Point) -> Bool {
+  2 * @low.x <= a.x + b.x <= 2 * @high.x and 2 * @low.y <= a.y + b.y <= 2 * @high.y
+}
+
 // Returns whether the spot halfway between a and b is inside the outline or on its edge.
 pub fn encloses_midpoint(outline: [Point], a: Point, b: Point) -> Bool {
   var is_inside = false

@@ -3,7 +3,7 @@ import extra/tui { Frame, Style }
 import ./app { App }
 import ./city { BlockId, City, StreetId }
 import ./coverage { Status }
-import ./geometry { Compass, Point }
+import ./geometry { Bounds, Compass, Point }
 import ./sketch { Dot, Pen, Sketch }
 import ./walker { Purpose }
 
@@ -39,12 +39,7 @@ fn Viewport.dot(self, point: Point) -> Dot {
 fn whole(dots: F64) -> Int { dots.round().to_int() else panic("coordinates are bounded") }
 
 fn fitting(frame: Frame, points: [Point]) -> Viewport {
-  var low = points[0], high = points[0]
-  for point in points {
-    low = Point { x: min(low.x, point.x), y: min(low.y, point.y) }
-    high = Point { x: max(high.x, point.x), y: max(high.y, point.y) }
-  }
-
+  Bounds { low, high } = Bounds.of(points)
   across = F64(max(2 * frame.columns - margin_dots.x, 1)) / F64(max(high.x - low.x, 1))
   down = F64(max(4 * frame.rows - margin_dots.y, 1)) / F64(max(high.y - low.y, 1))
   Viewport {
