@@ -4,6 +4,11 @@
 - **What is a block?** Taken as one stretch of a street between two neighboring corners, with both sidewalks counted in one pass. A count that walks each side separately would need another rule.
 - **Where do areas come from?** Taken as outlines in the map file, each named after its team. A block on a shared border is in both areas, and either team may count it.
 - **What about three counts?** The spec has three states, so anything above once is "counted twice".
+- **May directions share a line with a heading or a note?** Taken as no. In "Note: It's dark. Continue to Fifth." the volunteers are told to walk, but the trace stays where it was, with no warning. "Team West. Start at Alder and First." is all one team's name. They could be traced, or flagged.
+- **How does a team take one of two branches that part by under 6 degrees?** Usually no sentence can, so a narrow divided road that forks so at both ends stays missed until it's redrawn or one half is renamed. "Keep left" would be a way.
+- **Should a block's area go by half its length?** It goes by its middle point, so a long block whose bends are all near one end belongs to the area at that end.
+- **Should Tab offer a street that makes the sentence mean two things?** It does, as the next words usually settle it. If the sentence ends there, it stops the trace.
+- **Should text that can't be saved go to a second file?** It's only printed at exit, so it's lost if the terminal is closed while "Not saved" is showing.
 
 ## Rules that must always hold
 1. Every block is reported as exactly one of counted once, missed or counted twice, across all teams. A block that nobody counts is never shown as covered.
