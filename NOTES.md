@@ -1,14 +1,9 @@
 # Notes
 
 ## Open questions about the spec
-- **What is a block?** Taken as one stretch of a street between two neighboring corners, with both sidewalks counted in one pass. A count that walks each side separately would need another rule.
-- **Where do areas come from?** Taken as outlines in the map file, each named after its team. A block on a shared border is in both areas, and either team may count it.
-- **What about three counts?** The spec has three states, so anything above once is "counted twice".
 - **May directions share a line with a heading or a note?** Taken as no. In "Note: It's dark. Continue to Fifth." the volunteers are told to walk, but the trace stays where it was, with no warning. "Team West. Start at Alder and First." is all one team's name. They could be traced, or flagged.
 - **How does a team take one of two branches that part by under 6 degrees?** Usually no sentence can, so a narrow divided road that forks so at both ends stays missed until it's redrawn or one half is renamed. "Keep left" would be a way.
 - **Should a block's area go by half its length?** It goes by its middle point, so a long block whose bends are all near one end belongs to the area at that end.
-- **Should Tab offer a street that makes the sentence mean two things?** It does, as the next words usually settle it. If the sentence ends there, it stops the trace.
-- **Should text that can't be saved go to a second file?** It's only printed at exit, so it's lost if the terminal is closed while "Not saved" is showing.
 
 ## Rules that must always hold
 1. Every block is reported as exactly one of counted once, missed or counted twice, across all teams. A block that nobody counts is never shown as covered.
@@ -20,9 +15,13 @@
 7. What the coordinator typed is never lost without a word.
 
 ## Other rules
+- A block is one stretch of a street between two neighboring corners. One pass counts both sidewalks.
+- Areas are outlines in the map. A block on a shared border is in both, and either team may count it.
+- A block that's counted three or more times shows as counted twice.
 - A street within about 27 degrees of the walker's line is straight ahead or behind, and can't be turned onto. "Continue on" takes the first, and "Head" takes a hairpin.
 - "Head north" takes the street's branch that's nearest to north and within 45 degrees of it. It's refused if another is within about 6 degrees of being as near.
 - A sentence that could mean two things stops the trace, as does one that can't be read. So a walk can't start at two streets that meet more than once, and "Turn left on Road to Nowhere" has to be reworded if "Road", "Nowhere" and "Road to Nowhere" are all streets. So has "Turn left on Canal St. Walk to Oak" beside both a Canal St. and a Canal St. Walk.
+- Tab may offer a street that leaves a sentence with two meanings for the moment. If the sentence ends there, it stops the trace.
 - "Continue to" follows the street around its bends, and stops at the first corner with the named street. Where the street forks it only goes straight ahead, and it never walks a block twice. If it can't get there, none of it counts.
 - A team may have a second "Start at", as after a drive, but that doesn't revive a trace that has stopped.
 - Two headings with one name are two teams that share an area. Sentences above the first heading are an unnamed team.
@@ -33,5 +32,5 @@
 - Names match whatever their case, and whatever periods, commas, colons, semicolons or parentheses they have. They can't be shortened.
 - A period doesn't end a sentence if the next word carries it on, as in "Main St. and First" or "Continue to Fifth. Just passing through".
 - A map is refused if a street is joined to no other, two stretches leave a point in exactly one direction, an area has no blocks, or a street is called "The End" or "The Fork". A line that begins with # is a comment.
-- Changes are saved every two seconds and at exit. From the first change or Ctrl-S on, a file that's removed is written again, and one that another program has changed gets a warning and isn't overwritten until Ctrl-O. Text that can't be saved at exit is printed, and the exit code is 1.
+- Changes are saved every two seconds and at exit. From the first change or Ctrl-S on, a file that's removed is written again, and one that another program has changed gets a warning and isn't overwritten until Ctrl-O. Text that can't be saved at exit is printed, and the exit code is 1. It goes to no second file.
 - The printout replaces an earlier one, but never the map or the directions.
