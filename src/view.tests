@@ -18,6 +18,10 @@ fn Desk.frame_after(edit self, keys: Str) -> Frame {
 
 fn Desk.press(edit self, keys: Str) -> Text { @frame_after(keys).text() }
 
+fn underlined_text(frame: Frame) -> Text {
+  frame.runs().join([]).filter(run => run.style.underline).map(run => run.text).join("")
+}
+
 test "a typed sentence is traced and measured" {
   var desk = Desk.new(started)
   screen = desk.press("turn left on Alder and continue to Fifth\r")
@@ -59,6 +63,19 @@ test "Ctrl-G goes to a sentence that stops a trace" {
   var desk = Desk.new("{started}Team East\nTurn around.\n")
   expect desk.press("\x07").contains("Team East stops at sentence 1.")
   expect desk.press(up).contains("It stops further on")
+}
+
+test "a direction in a note or a heading is shown like any other stop" {
+  (line, marked, stop) = each(
+    ("Note: Dark. Turn around.", "Note: Dark. Turn around.", "Team West stops at sentence 2."),
+    ("Team East. Turn around.", "Turn around.", "Team East stops at sentence 1."),
+  )
+  var desk = Desk.new("{started}{line}\nTurn left on Alder.")
+  frame = desk.frame_after("\x1b[1;5H\x07")
+  expect desk.state.caret() == started.size + line.size
+  expect frame.text().contains("1 team stopped") and frame.text().contains(stop)
+  expect frame.text().contains("Put directions on a line of their own.")
+  expect underlined_text(frame) == marked
 }
 
 test "long directions scroll to keep the caret in view" {
