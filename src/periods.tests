@@ -80,6 +80,55 @@ test "two sentences are never taken to mean something else, even if a name spans
   }
 }
 
+// Some begin with a word that could carry on the sentence before, and some as a direction does.
+const remarks: List<Text> = [
+  "It's dark",
+  "Just be careful",
+  "To be safe, pair up",
+  "A dog is loose",
+  "And then wait",
+  "Passing cars are fast",
+  "Facing you is a park",
+  "West of here is closed",
+  "Meet at St. Thomas",
+  "Turn around if the gate is shut",
+  "Walk slowly",
+  "Continue to Nowhere",
+  "Then rest",
+]
+
+// Returns some sentences, and those of them that come before the first direction if there is one.
+fn remarks_and_directions(edit rng: Rng, town: City) -> (Text, Text?) {
+  var text = "", before: Text? = none
+  for _ in 0..rng.between(1, 4) {
+    if rng.chance(0.3) {
+      if before is none { before = text }
+      text += " {with_full_stop(random_sentence(edit rng, town).0)}"
+    } else {
+      text += " {remarks[rng.below(remarks.size)]}."
+    }
+  }
+
+  if rng.chance(0.3) { text = "{text.trim_suffix(".")}" }
+  (text, before)
+}
+
+// The harm: a page gives the volunteers a direction that the trace has passed over.
+test "a note or a heading stops the trace just when it has a direction" (seed: Int) {
+  var rng = random.new(seed)
+  town = random_town(edit rng)
+  for _ in 0..10 {
+    (text, before) = remarks_and_directions(edit rng, town)
+    name = with_full_stop(with_some_periods(edit rng, "St Mary"))
+    var lines = "Note:{text}\nTeam {name}{text}"
+    if rng.chance(0.3) { lines = lines.lower_ascii() }
+    [noted, headed] = plan.teams_of(town, lines) else panic("there are two teams")
+    expect (noted.walk.refusal is none) == (before is none)
+    expect (headed.walk.refusal is none) == (before is none)
+    expect headed.name.equals_no_case_ascii("{name}{before else text}".trim_suffix("."))
+  }
+}
+
 fn labels(town: City, before: Str) -> List<Text> {
   complete.suggestions(town, before).map(each => "{each.label.replace(".", "")}")
 }
