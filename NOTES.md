@@ -1,7 +1,7 @@
 # Notes
 
 ## Open questions about the spec
-- **May directions share a line with a heading or a note?** Taken as no. In "Note: It's dark. Continue to Fifth." the volunteers are told to walk, but the trace stays where it was, with no warning. "Team West. Start at Alder and First." is all one team's name. They could be traced, or flagged.
+- **Should "!" or "?" end a sentence of a note?** Taken as no, since only a period or a new line ends one elsewhere. So the direction in "Note: It's dark! Continue to Third." isn't noticed. Nor is the one in "Team West: Start at Alder and First", which follows no period.
 - **How does a team take one of two branches that part by under 6 degrees?** Usually no sentence can, so a narrow divided road that forks so at both ends stays missed until it's redrawn or one half is renamed. "Keep left" would be a way.
 - **Should a block's area go by half its length?** It goes by its middle point, so a long block whose bends are all near one end belongs to the area at that end.
 
@@ -13,6 +13,7 @@
 5. The editor completes only streets that can be reached from there.
 6. The distance printed beside a sentence is the length of the blocks that it walks.
 7. What the coordinator typed is never lost without a word.
+8. A page never gives volunteers a whole direction that the trace has passed over.
 
 ## Other rules
 - A block is one stretch of a street between two neighboring corners. One pass counts both sidewalks.
@@ -31,6 +32,8 @@
 - Each block's length is rounded to a whole unit, and longer distances are sums of those.
 - Names match whatever their case, and whatever periods, commas, colons, semicolons or parentheses they have. They can't be shortened.
 - A period doesn't end a sentence if the next word carries it on, as in "Main St. and First" or "Continue to Fifth. Just passing through".
+- In a note or a heading, a direction also ends at a period before a capital, or at any period if it began in lower case. So "Note: Continue to Elm Ave. Just be careful" stops the trace, and "Note: Continue to Elm Ave. if it's open" doesn't, on a map that has "Elm Ave.".
+- A note is one sentence in the numbering, and so is the rest of a heading from its first direction.
 - A map is refused if a street is joined to no other, two stretches leave a point in exactly one direction, an area has no blocks, or a street is called "The End" or "The Fork". A line that begins with # is a comment.
 - Changes are saved every two seconds and at exit. From the first change or Ctrl-S on, a file that's removed is written again, and one that another program has changed gets a warning and isn't overwritten until Ctrl-O. Text that can't be saved at exit is printed, and the exit code is 1. It goes to no second file.
 - The printout replaces an earlier one, but never the map or the directions.

@@ -1,5 +1,6 @@
 // The language of directions. A sentence is read a phrase or a street name at a time, and each of
 // those leads from one Draft to the next. Reading and completing both go by these same steps.
+import unicode
 import ./city { City, StreetId }
 import ./geometry { Compass, Side }
 import ./walker { Course, Goal, Move }
@@ -131,11 +132,10 @@ pub fn readings(town: City, sentence: [Word]) -> List<Reading> {
 
 fn next_readings(town: City, sentence: [Word], reading: Reading) -> List<Reading> {
   rest = sentence[reading.word_count..]
-  rest_key = words.joined(rest)
   var found = List<Reading>()
   for option in reading.draft.phrases() {
     for key in option.keys {
-      if rest_key.starts_with(key) {
+      if words.begin_with(rest, key) {
         found.push(Reading { draft: option.next, word_count: reading.word_count + key.count(" ") })
       }
     }
@@ -180,7 +180,7 @@ pub fn parse(town: City, text: Str) -> Move {
 // Returns whether a period that's taken as part of a name could be a full stop instead.
 fn could_be_two(town: City, text: Str, sentence: [Word]) -> Bool {
   for at in 1..sentence.size {
-    if text[sentence[at - 1].end..sentence[at].start].contains(".")
+    if has_period_before(text, sentence, at)
         and is_a_sentence(town, sentence[..at])
         and is_a_sentence(town, sentence[at..]) {
       return true
@@ -188,6 +188,10 @@ fn could_be_two(town: City, text: Str, sentence: [Word]) -> Bool {
   }
 
   false
+}
+
+fn has_period_before(text: Str, all: [Word], at: Size) -> Bool {
+  text[all[at - 1].end..all[at].start].contains(".")
 }
 
 fn is_a_sentence(town: City, sentence: [Word]) -> Bool {
@@ -252,6 +256,36 @@ fn is_full_stop(town: City, before: [Word], next: Word) -> Bool {
   // The next word may be only half typed.
   if is_whole and not in_names.has(next.key) and opens_with(next.key) { return true }
   not is_abbreviation and not (in_names + in_phrases).any(key => key.starts_with(next.key))
+}
+
+// Returns the byte offset of the first sentence of free text that reads as a whole direction.
+pub fn find_direction(town: City, text: Str) -> Size? {
+  all = words.split(text)
+  for at, word in all {
+    if at > 0 and not has_period_before(text, all, at) { continue }
+    rest = all[at..]
+    for reading in readings(town, rest) {
+      if reading.draft.move() is not none and could_end(town, text, rest, reading.word_count) {
+        return word.start
+      }
+    }
+  }
+
+  none
+}
+
+// Returns whether a reader could take the first `count` words as a sentence. The grammar carries on
+// past the period of "Continue to Third. Just be careful", but a reader goes by the capitals.
+fn could_end(town: City, text: Str, rest: [Word], count: Size) -> Bool {
+  next = rest.get(count) else return true
+  has_period_before(text, rest, count)
+    and (is_full_stop(town, rest[..count], next)
+      or is_lower(text, rest[0])
+      or not is_lower(text, next))
+}
+
+fn is_lower(text: Str, word: Word) -> Bool {
+  text.decode_char(word.start) is some((char, _)) and unicode.is_lower(char)
 }
 
 fn opens_with(letters: Str) -> Bool {

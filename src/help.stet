@@ -11,6 +11,7 @@ pub const text = """
     Head southwest on Cedar to First.  for a hairpin, or one of two branches
     Turn around and continue to Fifth, just passing through.
     Note: Look under the bridge.       a line that's printed and not traced
+  A direction in a note or a heading stops the trace. Give it its own line.
 
   Keys
     Tab                take the highlighted suggestion

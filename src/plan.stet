@@ -17,18 +17,33 @@ pub fn Team.title(self) -> Text {
 // Returns the sentence at which the trace stops, if it does.
 pub fn Team.stopping_sentence(self) -> read Sentence? { @sentences.get(@walk.legs.size) }
 
-pub type LineKind = heading(name: Str) | note | sentences
+// `rest` is all that follows the word "Team" or "Note".
+pub type LineKind = heading(rest: Str) | note(rest: Str) | sentences
 
 pub fn kind_of(line: Str) -> LineKind {
   first = words.first(line) else return :sentences
   match first.key {
-    "team" => :heading(line[first.end..].trim_chars(around_a_name))
-    "note" => :note
+    "team" => :heading(line[first.end..])
+    "note" => :note(line[first.end..])
     else => :sentences
   }
 }
 
 const around_a_name = ascii_set(" \t\r:.")
+
+// Returns a heading's name, and the rest of its line from the first direction after a period.
+fn split_heading(town: City, rest: Str) -> (Str, Str?) {
+  if rest.cut('.').1 is some(later) and grammar.find_direction(town, later) is some(at) {
+    start = rest.size - later.size + at
+    return (rest[..start].cut_last('.').0.trim_chars(around_a_name), rest[start..])
+  }
+
+  (rest.trim_chars(around_a_name), none)
+}
+
+// The volunteers would follow a direction in a note or a heading, so the trace can't pass over it.
+const misplaced =
+  Move.unreadable("Put directions on a line of their own. A note or a heading isn't traced.")
 
 // Says that the team's walk is the one that its sentences make on this map.
 pub spec fn is_traced(town: City, team: Team) -> Bool {
@@ -71,12 +86,24 @@ fn Team.of(town: City, text: Str, start: Size) -> Team {
   var name = "", sentences = List<Sentence>(), offset = start
   for line in text.split('\n') {
     match kind_of(line) {
-      :heading(heading) => name = heading
-      :note => sentences.push(Sentence {
+      :heading(rest) => {
+        (heading, directions) = split_heading(town, rest)
+        name = heading
+        if directions is some(stray) {
+          end = offset + line.size
+          sentences.push(Sentence {
+            text: stray.trim(),
+            start: end - stray.size,
+            end,
+            move: misplaced,
+          })
+        }
+      }
+      :note(rest) => sentences.push(Sentence {
         text: line.trim(),
         start: offset,
         end: offset + line.size,
-        move: :note,
+        move: if grammar.find_direction(town, rest) is none { :note } else { misplaced },
       })
       :sentences => for (from, to) in grammar.split_sentences(town, line) {
         move = grammar.parse(town, line[from..to])

@@ -58,10 +58,6 @@ fn rows_of_line(state: App, line: Str, start: Size, columns: Size) -> List<Row> 
 
 // Returns the styles of a line's sentences, and how far they walk.
 fn markings(state: App, line: Str, start: Size) -> (List<StyledRange>, Int) {
-  if plan.kind_of(line) is :heading(_) {
-    return ([StyledRange { start: 0, end: line.size, style: Style { bold: true } }], 0)
-  }
-
   team = state.teams.value.last_where(each => each.start <= start) else return ([], 0)
   var styles = List<StyledRange>(), length = 0
   for index, sentence in team.sentences {
@@ -76,6 +72,11 @@ fn markings(state: App, line: Str, start: Size) -> (List<StyledRange>, Int) {
 
     styles.push(StyledRange { start: sentence.start - start, end: sentence.end - start, style })
     if leg is some(walked) { length += walker.length_of(state.town.value, walked.steps) }
+  }
+
+  if plan.kind_of(line) is :heading(_) {
+    name_end = styles.first()?.start else line.size
+    styles.insert(0, StyledRange { start: 0, end: name_end, style: Style { bold: true } })
   }
 
   (styles, length)

@@ -39,6 +39,17 @@ pub fn joined(words: [Word]) -> Text {
 
 pub fn key(text: Str) -> Text { joined(split(text)) }
 
+// This takes no longer if there are many more words, as there may be in a note.
+pub fn begin_with(words: [Word], phrase: Str) -> Bool {
+  var at = 0
+  for wanted in phrase.words() {
+    if not (at < words.size and words[at].key == wanted) { return false }
+    at += 1
+  }
+
+  true
+}
+
 expect key("  St. JOHN'S  (Café),") == "st john's café "
 expect key(" . ") == ""
 expect split("é b").map(word => (word.start, word.end)) == [(0, 2), (3, 4)]
