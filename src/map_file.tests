@@ -32,6 +32,35 @@ test "a block on the border of two areas is in both" {
   expect west.blocks.count(block => east.blocks.has(block)) == 3
 }
 
+fn areas_of(town: City, street: Str) -> List<Text> {
+  id = fixtures.street(town, street)
+  town.areas
+    .filter(area => area.blocks.any(block => town.blocks[block].street == id))
+    .map(area => area.name)
+}
+
+test "a long block whose bends are all at one end is in the area that has its halfway spot" {
+  town = parse("""
+    street Shore: 0,0 10,5 20,0 30,5 40,0 1000,0
+    street First: 0,0 0,100
+    street Ninth: 1000,0 1000,100
+    area West: 0,0 50,100
+    area East: 50,0 1000,100
+    """)
+  expect block_names(town)[0] == "Shore from First to Ninth" and town.blocks[0].length == 1005
+  expect areas_of(town, "Shore") == ["East"]
+}
+
+test "a block along a bent and slanted border is in both areas" {
+  town = parse("""
+    street Creek: 0,0 30,70 100,100 130,300
+    street Mill: 0,0 50,0
+    area West: 0,0 30,70 100,100 130,300 -100,300 -100,0
+    area East: 0,0 30,70 100,100 130,300 300,300 300,0
+    """)
+  expect areas_of(town, "Creek") == ["West", "East"]
+}
+
 test "a mistake is reported with its line" {
   cases: List<(Str, Problem)> = [
     ("road C: 0,0 1,1", :unknown_line),
