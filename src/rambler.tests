@@ -20,6 +20,8 @@ fn Way.bearing(self) -> F64 {
   F64(@to.x - @from.x).atan2(F64(@to.y - @from.y)).to_degrees()
 }
 
+fn Way.length(self) -> F64 { F64(@to.x - @from.x).hypot(F64(@to.y - @from.y)) }
+
 pub data Streets { ways: List<Way> = [] }
 
 // Draws strokes on a lattice of four by four, which may be warped. Each begins on an earlier one,
@@ -75,13 +77,27 @@ pub fn Streets.leaving(self, spot: Spot) -> List<Way> { @ways.filter(way => way.
 // A block, as its pieces in order.
 pub data Stretch { ways: List<Way> }
 
-pub fn Stretch.length(self) -> Int {
+fn Stretch.exact_length(self) -> F64 {
   var length = 0.0
+  for way in @ways { length += way.length() }
+  length
+}
+
+pub fn Stretch.length(self) -> Int {
+  @exact_length().round().to_int() else panic("the map is small")
+}
+
+// Walks half of the block's length, and returns the east and north of that spot.
+pub fn Stretch.halfway(self) -> (F64, F64) {
+  var x = F64(@ways[0].from.x), y = F64(@ways[0].from.y), left = @exact_length() / 2.0
   for way in @ways {
-    length += F64(way.to.x - way.from.x).hypot(F64(way.to.y - way.from.y))
+    paces = min(left, way.length())
+    x += paces * way.bearing().to_radians().sin()
+    y += paces * way.bearing().to_radians().cos()
+    left -= paces
   }
 
-  length.round().to_int() else panic("the map is small")
+  (x, y)
 }
 
 pub fn Stretch.has(self, way: Way) -> Bool { @ways.any(each => each.piece == way.piece) }

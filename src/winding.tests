@@ -17,30 +17,48 @@ fn District.random(edit rng: Rng, name: Str, spot_count: Int) -> District {
   var outline = List<Spot>()
   while outline.size < spot_count {
     outline.push(Spot { x: 50 * rng.between(-1, 7), y: 50 * rng.between(-1, 7) })
-    if outline is [a, b, c] and side(a, b, 2 * c.x, 2 * c.y) == 0 { outline.clear() }
+    if outline is [a, b, c] and winding(a, b, c) == 0 { outline.clear() }
   }
 
   District { name, outline }
 }
 
-// Returns which side of a line a spot is on, as -1, 0 or 1. Its coordinates are doubled.
-fn side(a: Spot, b: Spot, x: Int, y: Int) -> Int {
-  ((b.x - a.x) * (y - 2 * a.y) - (b.y - a.y) * (x - 2 * a.x)).sign()
+// This is positive if the three spots go counterclockwise, and 0 if they're in a line.
+fn winding(a: Spot, b: Spot, c: Spot) -> Int {
+  (b.x - a.x) * (c.y - a.y) - (b.y - a.y) * (c.x - a.x)
 }
 
-fn District.has(self, stretch: Stretch) -> Bool {
-  middle = stretch.ways[stretch.ways.size / 2]
-  other = if stretch.ways.size % 2 == 0 { middle.from } else { middle.to }
-  (x, y) = (middle.from.x + other.x, middle.from.y + other.y)
-  match @outline {
-    [a, b] =>
-      2 * min(a.x, b.x) <= x <= 2 * max(a.x, b.x) and 2 * min(a.y, b.y) <= y <= 2 * max(a.y, b.y)
-    [a, b, c] => {
-      sides = [side(a, b, x, y), side(b, c, x, y), side(c, a, x, y)]
-      not (sides.has(1) and sides.has(-1))
-    }
+// Returns how far a spot is to the left of the line from a to b.
+fn leftward(a: Spot, b: Spot, x: F64, y: F64) -> F64 {
+  (east, north) = (F64(b.x - a.x), F64(b.y - a.y))
+  (east * (y - F64(a.y)) - north * (x - F64(a.x))) / east.hypot(north)
+}
+
+// Returns how far a block's halfway spot is beyond the line of any edge. It's negative inside.
+fn District.overshoot(self, stretch: Stretch) -> F64 {
+  (x, y) = stretch.halfway()
+  beyond: List<F64> = match @outline {
+    [a, b] => [
+      F64(min(a.x, b.x)) - x,
+      x - F64(max(a.x, b.x)),
+      F64(min(a.y, b.y)) - y,
+      y - F64(max(a.y, b.y)),
+    ]
+    [a, b, c] => [(a, b), (b, c), (c, a)].map(((from, to)) => {
+      leftward(from, to, x, y) * -F64(winding(a, b, c).sign())
+    })
     else => panic("it's a box or a triangle")
   }
+
+  beyond.max_by(distance => distance) else panic("there are edges")
+}
+
+fn District.has(self, stretch: Stretch) -> Bool { @overshoot(stretch) < 1e-9 }
+
+// A bent block whose halfway spot is outside by a unit or less may go either way. Those are in
+// borders.tests.
+fn District.is_unsure_of(self, stretch: Stretch) -> Bool {
+  stretch.ways.size > 1 and not @has(stretch) and @overshoot(stretch) <= 1.0
 }
 
 data Night {
@@ -50,13 +68,14 @@ data Night {
   rambles: List<Ramble>,
 }
 
-// The third team has no area, and nor has one whose area would have been empty.
+// The third team has no area, and nor has one whose area would have been empty or in doubt.
 fn Night.random(seed: Int) -> Night {
   var rng = random.new(seed)
   streets = Streets.random(edit rng)
   stretches = streets.stretches()
   districts = [District.random(edit rng, "Box", 2), District.random(edit rng, "Wedge", 3)].filter(
     district => stretches.any(stretch => district.has(stretch))
+      and not stretches.any(stretch => district.is_unsure_of(stretch))
   )
   var rambles = List<Ramble>()
   for team in ["Wedge", "Box", "Spare"] { rambles.push(Ramble.random(edit rng, streets, team)) }
