@@ -3,7 +3,6 @@
 ## Open questions about the spec
 - **Should "!" or "?" end a sentence of a note?** Taken as no, since only a period or a new line ends one elsewhere. So the direction in "Note: It's dark! Continue to Third." isn't noticed. Nor is the one in "Team West: Start at Alder and First", which follows no period.
 - **How does a team take one of two branches that part by under 6 degrees?** Usually no sentence can, so a narrow divided road that forks so at both ends stays missed until it's redrawn or one half is renamed. "Keep left" would be a way.
-- **Should a block's area go by half its length?** It goes by its middle point, so a long block whose bends are all near one end belongs to the area at that end.
 
 ## Rules that must always hold
 1. Every block is reported as exactly one of counted once, missed or counted twice, across all teams. A block that nobody counts is never shown as covered.
@@ -14,6 +13,7 @@
 6. The distance printed beside a sentence is the length of the blocks that it walks.
 7. What the coordinator typed is never lost without a word.
 8. A page never gives volunteers a whole direction that the trace has passed over.
+9. Drawing more points along a block's line doesn't move it to another area, unless its halfway spot is within one unit of an edge.
 
 ## Other rules
 - A block is one stretch of a street between two neighboring corners. One pass counts both sidewalks.
@@ -28,7 +28,7 @@
 - Two headings with one name are two teams that share an area. Sentences above the first heading are an unnamed team.
 - The drawn walk includes the sentence that the caret is in. The totals and the missed list are for the whole text, wherever the caret is.
 - A printed page leaves out the sentences after one that stops the trace, and says that it's incomplete.
-- A block is in an area if its middle point, or the spot halfway between its two middle points, is inside or on the edge. One that's in no area is still reported.
+- A block that's drawn with more than two points is on an area's edge if its halfway spot is within 0.75 of a unit of it. With two points it has to be exactly on it. A block that's in no area is still reported.
 - Each block's length is rounded to a whole unit, and longer distances are sums of those.
 - Names match whatever their case, and whatever periods, commas, colons, semicolons or parentheses they have. They can't be shortened.
 - A period doesn't end a sentence if the next word carries it on, as in "Main St. and First" or "Continue to Fifth. Just passing through".

@@ -32,7 +32,7 @@ A sentence ends with a period or a new line. A team's area is the one that has i
 Put directions on a line of their own. The trace stops at a note if any of its sentences reads as a whole direction on this map, whether or not it could be walked. It stops at a heading if a sentence after a period does, and the team's name then ends at that period. Advice in other words, such as "Turn around if the gate is shut", isn't noticed.
 
 ## Maps
-A point is two whole numbers, east and north, in `meters` or `feet`. Streets meet only where both list the same point, so any other crossing is a bridge. Areas are optional, and each is a box between two points or an outline of three or more.
+A point is two whole numbers, east and north, in `meters` or `feet`. Streets meet only where both list the same point, so any other crossing is a bridge. Areas are optional, and each is a box between two points or an outline of three or more. A block is in an area if the spot halfway along its length is inside or on the edge, so one that runs along a shared border is in both.
 
     units meters
     street Alder: 0,0 480,0 600,0

@@ -128,6 +128,11 @@ test "a halfway spot that's just over a unit from the border is in one area" {
   expect areas_of(path, [(0, 0)]) == [area]
 }
 
+test "a halfway spot where a border meets the areas' outer edge is in both" {
+  line: Line = [(0, -30), (0, each(-29..30)), (0, 30)]
+  expect areas_of(line, [(0, 0)]) == ["West", "East"]
+}
+
 test "a block of two points has no leeway" {
   // Its halfway spot is less than a millionth of a unit from this border.
   border: Line = [(0, 0), (1, 2_000_000)]

@@ -1,5 +1,5 @@
 // The street network: corners, the blocks between them, and the teams' areas.
-import ./geometry { Bounds, Compass, Point, Vector }
+import ./geometry { Bounds, Compass, Point, Spot, Vector }
 import ./words { Word }
 
 pub type StreetId = index of City.streets
@@ -41,7 +41,14 @@ pub fn Step.reversed(self) -> Step {
 // A place where streets meet, or where one ends or forks.
 pub data Corner { point: Point, exits: List<Step> = [] }
 
-pub data Block { street: StreetId, from: CornerId, to: CornerId, points: List<Point>, length: Int }
+pub data Block {
+  street: StreetId,
+  from: CornerId,
+  to: CornerId,
+  points: List<Point>,
+  length: Int,
+  halfway: Spot,
+}
 
 pub data Area { name: Text, blocks: List<BlockId> }
 
@@ -253,7 +260,15 @@ pub fn City.add_block(edit self, street: StreetId, points: [Point]) {
   last = points.size - 1
   from = @add_corner(points[0])
   to = @add_corner(points[last])
-  @blocks.push(Block { street, from, to, points, length: length_along(points) })
+  @blocks.push(Block {
+    street,
+    from,
+    to,
+    points,
+    length: length_along(points),
+    halfway: geometry.halfway_along(points),
+  })
+
   forward = Step {
     block: BlockId.at(@blocks, @blocks.size - 1),
     street,
@@ -289,21 +304,22 @@ fn add_exit(edit corners: List<Corner>, edit streets: List<Street>, step: Step) 
 
 // Each block is rounded once, here, so that printed distances always add up.
 fn length_along(points: [Point]) -> Int {
-  var length = 0.0
-  for index in 1..points.size { length += points[index - 1].to(points[index]).length() }
-  length.round().to_int() else panic("coordinates are bounded")
+  geometry.exact_length(points).round().to_int() else panic("coordinates are bounded")
 }
 
-// An area has the blocks whose middles are in its outline or on its edge, so add the blocks first.
+// With more than two points the halfway spot is rounded, which mustn't take it off a border.
+fn Block.is_in(self, outline: [Point]) -> Bool {
+  geometry.encloses(outline, @halfway)
+    or (@points.size > 2 and geometry.is_near_edge(outline, @halfway))
+}
+
+// An area has the blocks whose halfway spots are inside it or on its edge, so add the blocks first.
 pub fn City.add_area(edit self, name: Str, outline: [Point]) {
   bounds = Bounds.of(outline)
   var blocks = List<BlockId>()
   for id: BlockId, block in @blocks {
-    count = block.points.size
-    (a, b) = (block.points[(count - 1) / 2], block.points[count / 2])
-
     // Most blocks are far away, and an outline may have hundreds of edges.
-    if bounds.has_midpoint(a, b) and geometry.encloses_midpoint(outline, a, b) { blocks.push(id) }
+    if bounds.is_near(block.halfway) and block.is_in(outline) { blocks.push(id) }
   }
 
   @areas_by_key[words.key(name)] = @areas.size

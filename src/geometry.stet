@@ -191,25 +191,79 @@ pub fn Bounds.of(points: [Point]) -> Bounds {
   Bounds { low, high }
 }
 
-pub fn Bounds.has_midpoint(self, a: Point, b: Point) -> Bool {
-  2 * @low.x <= a.x + b.x <= 2 * @high.x and 2 * @low.y <= a.y + b.y <= 2 * @high.y
+// A place that may lie between points. Its coordinates are in thousandths of a unit.
+pub data Spot { x: Int, y: Int }
+
+const parts_per_unit = 1000
+
+pub fn exact_length(points: [Point]) -> F64 {
+  var length = 0.0
+  for index in 1..points.size { length += points[index - 1].to(points[index]).length() }
+  length
 }
 
-// Returns whether the spot halfway between a and b is inside the outline or on its edge.
-pub fn encloses_midpoint(outline: [Point], a: Point, b: Point) -> Bool {
+// No point may come twice in a row. The result is exact for two points, and is otherwise rounded.
+pub fn halfway_along(points: [Point]) -> Spot {
+  require points.size >= 2
+
+  var at = 0, piece = points[0].to(points[1]), left = exact_length(points) / 2.0
+  while left > piece.length() {
+    left -= piece.length()
+    at += 1
+    piece = points[at].to(points[at + 1])
+  }
+
+  share = left / piece.length()
+  Spot { x: part_way(points[at].x, piece.x, share), y: part_way(points[at].y, piece.y, share) }
+}
+
+fn part_way(from: Coordinate, offset: Offset, share: F64) -> Int {
+  parts = (share * F64(parts_per_unit * offset)).round()
+  parts_per_unit * from + (parts.to_int() else panic("coordinates are bounded"))
+}
+
+// Returns whether the spot is in the rectangle once that has grown by a unit on each side.
+pub fn Bounds.is_near(self, spot: Spot) -> Bool {
+  parts_per_unit * (@low.x - 1) <= spot.x <= parts_per_unit * (@high.x + 1)
+    and parts_per_unit * (@low.y - 1) <= spot.y <= parts_per_unit * (@high.y + 1)
+}
+
+// Returns how far east and north of the spot a point is, in thousandths of a unit.
+fn Spot.to(self, point: Point) -> (Int, Int) {
+  (parts_per_unit * point.x - @x, parts_per_unit * point.y - @y)
+}
+
+// Returns whether the spot is inside the outline or exactly on its edge.
+pub fn encloses(outline: [Point], spot: Spot) -> Bool {
   var is_inside = false
   for index, corner in outline {
-    next = outline[(index + 1) % outline.size]
-
-    // These are the edge's ends as seen from the midpoint, doubled so that they're whole numbers.
-    (x1, y1) = (2 * corner.x - a.x - b.x, 2 * corner.y - a.y - b.y)
-    (x2, y2) = (2 * next.x - a.x - b.x, 2 * next.y - a.y - b.y)
-    turn = x1 * y2 - y1 * x2
-    if turn == 0 and x1 * x2 + y1 * y2 <= 0 { return true }
+    (x1, y1) = spot.to(corner)
+    (x2, y2) = spot.to(outline[(index + 1) % outline.size])
+    turn = i128(x1) * y2 - i128(y1) * x2
+    if turn == 0 and i128(x1) * x2 + i128(y1) * y2 <= 0 { return true }
 
     // A ray to the east crosses the outline an odd number of times only from inside.
     if (y1 > 0) != (y2 > 0) and (turn > 0) == (y2 > y1) { is_inside = not is_inside }
   }
 
   is_inside
+}
+
+// This is under a unit. It's more than the 0.71 by which a street's whole-numbered points may miss
+// the slanted border that it follows.
+const edge_leeway = 0.75
+
+pub fn is_near_edge(outline: [Point], spot: Spot) -> Bool {
+  for index, corner in outline {
+    edge = corner.to(outline[(index + 1) % outline.size])
+    if edge.x == 0 and edge.y == 0 { continue }
+    (east, north) = spot.to(corner)
+    (x, y) = (F64(east) / F64(parts_per_unit), F64(north) / F64(parts_per_unit))
+
+    // The edge is nearest to the spot at this share of its length.
+    share = (-(x * F64(edge.x) + y * F64(edge.y)) / F64(dot(edge, edge))).clamp(0.0, 1.0)
+    if (x + share * F64(edge.x)).hypot(y + share * F64(edge.y)) <= edge_leeway { return true }
+  }
+
+  false
 }

@@ -25,7 +25,7 @@ test "an L-shaped outline holds its edges and not its notch" {
   var outline = corners.map(((x, y)) => Point { x, y })
   if each(false, true) { outline.reverse() }
   spot = Point { x: each(-1..6), y: each(-1..6) }
-  expect encloses_midpoint(outline, spot, spot)
+  expect encloses(outline, Spot { x: 1000 * spot.x, y: 1000 * spot.y })
     == (0 <= spot.x <= 4 and 0 <= spot.y <= 4 and (spot.x <= 2 or spot.y <= 2))
 }
 
