@@ -24,6 +24,10 @@ with Env = FakeEnv { vars: Map(), arguments: ["town.map", "walks.txt"] },
 
 fn was_logged(text: Str) -> Bool { Log.lines.any(line => line.contains(text)) }
 
+fn was_suspended() -> Bool {
+  Terminal.set_input_mode.calls.any(call => call.args.mode is :stopped)
+}
+
 test "Ctrl-Q quits, and the terminal is put back" {
   // If the key were lost, the program would rightly keep running.
   run_as_written()
@@ -43,6 +47,18 @@ test "the terminal is put back after SIGTERM" {
   Signals.after(1s, :term)
   _ = main()
   expect Terminal.mode is :normal and Signals.exit_signal == :term
+}
+
+test "Ctrl-Z on the help page or the report does nothing" {
+  run_as_written()
+  Stdin.after(500ms, "x")
+  Stdin.after(1s, each("\x1bOP", "\x1bOQ"))
+  Stdin.after(1500ms, "\x1a")
+  Stdin.after(2s, "y")  // The page is still up, so this isn't typed.
+  Stdin.after(2500ms, "\x1b")
+  Stdin.after(3s, "z{quit}")
+  expect main() == 0 and Fs.files["walks.txt"] == "{started}xz".bytes
+  expect not was_suspended()
 }
 
 test "it says so if there's no terminal" {
