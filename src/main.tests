@@ -61,6 +61,22 @@ test "Ctrl-Z on the help page or the report does nothing" {
   expect not was_suspended()
 }
 
+// These open and close the pages, and leave the editor with or without something to undo.
+const ways_around = ["\x1bOP", "\x1bOQ", "\x1b", "x", "\x1a", "\x10"]
+
+test "no control key but Ctrl-C and Ctrl-Q leaves the program, on any screen of any size" {
+  run_as_written()
+  (Terminal.columns, Terminal.rows) = each((80, 24), (2, 2))
+  Stdin.after(1s, each(ways_around))
+  Stdin.after(2s, each(ways_around))
+
+  // Ctrl-Z comes first too, before another key has given it something to undo.
+  keys = List.filled_by(32, code => u8(code)).filter(key => key != '\x03' and key != '\x11')
+  for at, key in ['\x1a'] + keys { Stdin.after(3s + 200ms * at, "{Char(key)}") }
+  Stdin.after(20s, "\x03")
+  expect main() == 130 and not was_suspended()
+}
+
 test "it says so if there's no terminal" {
   Terminal.attached = false
   expect main() == 1 and was_logged("can't use the terminal")
