@@ -36,4 +36,5 @@
 - A note is one sentence in the numbering, and so is the rest of a heading from its first direction.
 - A map is refused if a street is joined to no other, two stretches leave a point in exactly one direction, an area has no blocks, or a street is called "The End" or "The Fork". A line that begins with # is a comment.
 - Changes are saved every two seconds and at exit. From the first change or Ctrl-S on, a file that's removed is written again, and one that another program has changed gets a warning and isn't overwritten until Ctrl-O. Text that can't be saved at exit is printed, and the exit code is 1. It goes to no second file.
+- Ctrl-Z never suspends the program. On the help page and the report it does nothing.
 - The printout replaces an earlier one, but never the map or the directions.

@@ -27,6 +27,7 @@ pub fn show(edit state: App) {
     if file_message(state) is some((message, style)) { ui.text(message, style: style) }
     ui.label("Esc back  Arrows scroll  ^P print  ^Q quit", style: Style { dim: true })
     if ui.is_pressed(:escape) { state.page = none }
+    _ = ui.is_pressed(:char('z'), mods: :ctrl)  // If nothing took this key, it would suspend.
   } else {
     editor_screen(edit state)
   }
