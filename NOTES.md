@@ -2,12 +2,11 @@
 
 ## Open questions about the spec
 - **Should "!" or "?" end a sentence of a note?** Taken as no, since only a period or a new line ends one elsewhere. So the direction in "Note: It's dark! Continue to Third." isn't noticed. Nor is the one in "Team West: Start at Alder and First", which follows no period.
-- **How does a team take one of two branches that part by under 6 degrees?** Usually no sentence can, so a narrow divided road that forks so at both ends stays missed until it's redrawn or one half is renamed. "Keep left" would be a way.
 
 ## Rules that must always hold
 1. Every block is reported as exactly one of counted once, missed or counted twice, across all teams. A block that nobody counts is never shown as covered.
 2. A stretch that's marked as just passing through counts nothing.
-3. Left and right are the walker's own, whichever way they're heading.
+3. Left and right are the walker's own, whichever way they're heading, at a fork too.
 4. An impossible turn stops the trace at that sentence. Nothing from there on is drawn or counted for that team.
 5. The editor completes only streets that can be reached from there.
 6. The distance printed beside a sentence is the length of the blocks that it walks.
@@ -20,6 +19,7 @@
 - Areas are outlines in the map. A block on a shared border is in both, and either team may count it.
 - A block that's counted three or more times shows as counted twice.
 - A street within about 27 degrees of the walker's line is straight ahead or behind, and can't be turned onto. "Continue on" takes the first, and "Head" takes a hairpin.
+- "Keep left" and "Keep right" need two or more branches of the street straight ahead, and take the one that's furthest to that side, however small the angle. In all else they're like a turn.
 - "Head north" takes the street's branch that's nearest to north and within 45 degrees of it. It's refused if another is within about 6 degrees of being as near.
 - A sentence that could mean two things stops the trace, as does one that can't be read. So a walk can't start at two streets that meet more than once, and "Turn left on Road to Nowhere" has to be reworded if "Road", "Nowhere" and "Road to Nowhere" are all streets. So has "Turn left on Canal St. Walk to Oak" beside both a Canal St. and a Canal St. Walk.
 - Tab may offer a street that leaves a sentence with two meanings for the moment. If the sentence ends there, it stops the trace.
