@@ -27,7 +27,12 @@ A sentence ends with a period or a new line. A team's area is the one that has i
     Continue to the end.
     Turn around and continue to Fifth, just passing through.
     Head north on Fifth to Birch.
+    Keep left on Park to Ninth.
     Note: Look under the bridge.
+
+"Keep left on Park" and "Keep right on Park" are for a fork, such as that of a divided road. Park has to have two or more branches straight ahead, and the walker takes the one that's furthest to their own left or right, however small the angle. Like a turn, they may stand alone.
+
+Some branches still can't be entered at their fork: the middle one of three that are close together (under about 6 degrees apart), and a close pair that the walker can't be made to face, such as one that leaves to the side at a corner where no walk can start. Enter those from the other end, or rename one.
 
 Put directions on a line of their own. The trace stops at a note if any of its sentences reads as a whole direction on this map, whether or not it could be walked. It stops at a heading if a sentence after a period does, and the team's name then ends at that period. Advice in other words, such as "Turn around if the gate is shut", isn't noticed.
 

@@ -1,4 +1,4 @@
-import ./fixtures { oddville, riverside }
+import ./fixtures { at_the_fork, oddville, parkway, riverside }
 
 const north_on_first = "Team West\nStart at Birch and First facing north.\n"
 
@@ -101,4 +101,12 @@ test "a sentence is completed past a period that the map leaves out" {
   expect after_tab(town, "Start at St.") == "Start at St Mary "
   there = "Start at St. Mary and Elm Ave. Head east on St. Mary to the end."
   expect labels(town, "{there} Turn around to Elm Ave.,") == [".", ", just passing through"]
+}
+
+test "keeping left or right is offered only at a fork, and only on the street that forks" {
+  town = parkway()
+  expect labels(town, "{at_the_fork} K") == ["Keep left on", "Keep right on"]
+  expect labels(town, after_tab(town, "{at_the_fork} Keep l")) == ["Park"]
+  expect not labels(town, "Start at Park and First facing east. ")
+    .any(label => label.starts_with("Keep"))
 }

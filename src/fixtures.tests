@@ -28,6 +28,19 @@ pub fn oddville() -> City {
     """)
 }
 
+// Park divides east of First, and its halves meet again at Ninth. The northern half is 521 m long,
+// and the southern 511 m.
+pub fn parkway() -> City {
+  town_of("""
+    street Park: 0,0 100,0 300,40 400,100 500,100 600,100
+    street Park: 100,0 300,25 600,100
+    street First: 0,0 0,100
+    street Ninth: 600,100 600,200
+    """)
+}
+
+pub const at_the_fork = "Start at Park and First facing east. Continue to the fork."
+
 pub fn street(town: City, name: Str) -> city.StreetId {
   town.find_street(words.key(name)) else panic("there's no {name}")
 }

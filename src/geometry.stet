@@ -116,6 +116,34 @@ pub proof fn turning_around_swaps_sides(heading: Vector, way: Vector) {
   claim (side_of(heading, way) == :left) == (side_of(heading.reversed(), way) == :right)
 }
 
+pub type Hand = left | right
+
+// Of two ways that are straight ahead, returns whether the first is further to this hand.
+pub fn Hand.prefers(self, way: Vector, other: Vector) -> Bool {
+  match self {
+    :left => cross(other, way) > 0
+    :right => cross(other, way) < 0
+  }
+}
+
+// At a fork too, left and right are the walker's own. The branch that's further left is the one
+// that takes them more paces to their left for each pace forward, whatever their heading.
+pub proof fn hands_are_the_walkers_own(heading: Vector, way: Vector, other: Vector) {
+  require side_of(heading, way) == :ahead and side_of(heading, other) == :ahead
+
+  claim Hand.left.prefers(way, other)
+    == (cross(heading, way) * dot(heading, other) > cross(heading, other) * dot(heading, way))
+  claim Hand.right.prefers(way, other)
+    == (cross(heading, way) * dot(heading, other) < cross(heading, other) * dot(heading, way))
+
+  same_sign(
+    1,
+    cross(heading, way) * dot(heading, other) - cross(heading, other) * dot(heading, way),
+    dot(heading, heading),
+    cross(other, way),
+  )
+}
+
 pub table Compass | x: Offset | y: Offset | arrow: Str {
   north           | 0         | 1         | "↑"
   east            | 1         | 0         | "→"

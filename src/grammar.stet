@@ -2,7 +2,7 @@
 // those leads from one Draft to the next. Reading and completing both go by these same steps.
 import unicode
 import ./city { City, StreetId }
-import ./geometry { Compass, Side }
+import ./geometry { Compass, Hand, Side }
 import ./walker { Course, Goal, Move }
 import ./words { Word }
 
@@ -20,12 +20,13 @@ pub type Draft =
   | finished(Move)
 
 // A course that has no street yet.
-pub type Aim = onward | side(Side) | compass(Compass)
+pub type Aim = onward | side(Side) | hand(Hand) | compass(Compass)
 
 pub fn Aim.along(self, street: StreetId) -> Course {
   match self {
     :onward => :onward_on(street)
     :side(side) => :turn(side, street)
+    :hand(hand) => :keep(hand, street)
     :compass(compass) => :head(compass, street)
   }
 }
@@ -51,6 +52,10 @@ fn list_openings() -> List<Phrase> {
     "continue onto",
     "continue straight onto",
   ]))
+  for hand in Hand.all {
+    found.push(phrase("Keep {hand.name} on", :wants_street(:hand(hand)), ["keep {hand.name} onto"]))
+  }
+
   found.push(phrase("Turn around", :has_course(:around)))
   for compass in Compass.all {
     name = compass.name

@@ -1,7 +1,7 @@
 // What each sentence has to make a walker do, for the claims about walks. This is written apart
 // from the walker's code on purpose, so that one slip can't change both.
 import ./city { City, CornerId, Step, StreetId }
-import ./geometry { Compass, Side, Vector, side_of }
+import ./geometry { Compass, Hand, Side, Vector, side_of }
 import ./walker { Course, Goal, Pose }
 
 pub spec fn exits_at(town: City, corner: CornerId) -> [Step] {
@@ -70,6 +70,27 @@ pub proof fn one_way_is_nearest(exits: [Step], street: StreetId, compass: Compas
   }
 }
 
+// "Keep left" means, of the street's two or more branches that are straight ahead, the one that's
+// further left than all the others.
+pub spec fn is_outermost_way(
+  exits: [Step],
+  street: StreetId,
+  heading: Vector,
+  hand: Hand,
+  exit: Step,
+) -> Bool {
+  exits.has(exit)
+    and exit.street == street
+    and side_of(heading, exit.leaving) == :ahead
+    and exits.count(other => other.street == street and side_of(heading, other.leaving) == :ahead)
+      >= 2
+    and every other in exits {
+      if other != exit and other.street == street and side_of(heading, other.leaving) == :ahead {
+        hand.prefers(exit.leaving, other.leaving)
+      }
+    }
+}
+
 spec fn ways_on(town: City, step: Step) -> [Step] {
   exits_at(town, step.to)
     .filter(exit => exit.street == step.street)
@@ -127,6 +148,9 @@ pub spec fn sets_off(town: City, pose: Pose, course: Course, exit: Step) -> Bool
     } else {
       turns_onto(town, pose, :ahead, street, exit)
     }
+    :keep(hand, street) => pose.corner() is some(corner)
+      and pose.heading() is some(heading)
+      and is_outermost_way(exits_at(town, corner), street, heading, hand, exit)
     :head(compass, street) => pose.corner() is some(corner)
       and is_nearest_way(exits_at(town, corner), street, compass, exit)
   }

@@ -1,5 +1,5 @@
 import ./explain
-import ./fixtures { oddville, riverside }
+import ./fixtures { at_the_fork, oddville, parkway, riverside }
 
 test "headings divide the text into teams" {
   text =
@@ -128,4 +128,33 @@ test "a heading's name ends at the period before its first direction" {
   )
   team = teams_of(riverside(), "{heading}\n")[0]
   expect team.name == name and (team.stopping_sentence()?.text else "") == stop
+}
+
+// Returns how far the last sentence walks and why, or none if the trace stops.
+fn last_leg(text: Str) -> (Int, walker.Purpose)? {
+  town = parkway()
+  traced = teams_of(town, text)[0].walk
+  if traced.refusal is not none { return none }
+  leg = try traced.legs.last()
+  (walker.length_of(town, leg.steps), leg.purpose)
+}
+
+test "keeping left or right takes that half of a divided road" {
+  expect last_leg("{at_the_fork} Keep left on Park to Ninth.") == (521, :counting)
+  expect last_leg("{at_the_fork} Keep right on Park and continue to Ninth.") == (511, :counting)
+  expect last_leg("{at_the_fork} Keep right on Park. Continue to Ninth.") == (511, :counting)
+  expect last_leg("{at_the_fork} Then keep right onto Park to Ninth.") == (511, :counting)
+  expect last_leg(
+    "Start at Park and Ninth facing west. Keep left on Park to the fork, just passing through."
+  ) == (511, :passing)
+}
+
+test "keeping left needs a heading, and two branches ahead" {
+  text = each(
+    "Start at Park and First facing east. Keep left on Park to the fork.",
+    "Start at Park and Ninth. Keep left on Park.",
+    "Start at Park and Ninth facing east. Keep left on Park.",
+    "{at_the_fork} Keep left on Ninth.",
+  )
+  expect last_leg(text) is none
 }

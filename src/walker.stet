@@ -1,6 +1,6 @@
 // One walker: where they stand, and what one sentence of directions makes them do.
 import ./city { BlockId, City, CornerId, Step, StreetId }
-import ./geometry { Compass, Side, Vector, side_of }
+import ./geometry { Compass, Hand, Side, Vector, side_of }
 import ./meaning
 
 // Which way to leave a corner.
@@ -9,6 +9,7 @@ pub type Course =
   | around                   // "turn around"
   | onward_on(StreetId)      // "continue on Alder"
   | turn(Side, StreetId)     // "turn left on Alder"
+  | keep(Hand, StreetId)     // "keep left on Alder"
   | head(Compass, StreetId)  // "head north on Alder"
 
 // Where to stop walking.
@@ -205,6 +206,7 @@ pub fn choose_exit(town: City, pose: Pose, course: Course) -> Step {
     :onward_on(street) if way_onward(town, pose) is some(step) and step.street == street => step
     :onward_on(street) => exit_to_side(exits, pose.heading(), :ahead, street)
     :turn(side, street) => exit_to_side(exits, pose.heading(), side, street)
+    :keep(hand, street) => exit_at_fork(exits, pose.heading(), hand, street)
     :head(compass, street) => exit_by_compass(exits, compass, street)
   }
 }
@@ -222,6 +224,27 @@ fn exit_to_side(exits: [Step], heading: Vector?, side: Side, street: StreetId) -
     [exit] => exit
     else => fail Refusal.two_ways(street, side.words)
   }
+}
+
+fn ways_ahead(exits: [Step], heading: Vector, street: StreetId) -> List<Step> {
+  exits.filter(exit => exit.street == street and side_of(heading, exit.leaving) == :ahead)
+}
+
+fn exit_at_fork(exits: [Step], heading: Vector?, hand: Hand, street: StreetId) -> Step {
+  claim every exit: Step {
+    (heading is some(facing) and meaning.is_outermost_way(exits, street, facing, hand, exit))
+      == (succeeds and result == exit)
+  }
+
+  if not exits.any(exit => exit.street == street) { fail Refusal.not_here(street) }
+  facing = heading else fail Refusal.no_heading
+  ways = ways_ahead(exits, facing, street)
+  if ways.size < 2 { fail Refusal.wrong_way(street, "straight ahead in two ways") }
+
+  // There's a tie only if two ways leave in one direction, which a map file can't say.
+  ways.first_where(
+    way => ways.all(other => other == way or hand.prefers(way.leaving, other.leaving))
+  ) else fail Refusal.two_ways(street, hand.name)
 }
 
 fn exit_by_compass(exits: [Step], compass: Compass, street: StreetId) -> Step {

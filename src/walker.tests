@@ -91,3 +91,23 @@ test "of two branches that go north, \"Head north\" takes the plainly nearer" {
     expect choose_exit(town, pose, north).leaving.x.abs() == 10
   }
 }
+
+test "of three branches, the outer ones are kept to, however close they are and however drawn" {
+  (east, north) = each((1, 0), (0, 1), (-1, 0), (0, -1), (1, 1), (-1, 1), (-1, -1), (1, -1))
+  var text = "street Main: {-east},{-north} 0,0\n"
+
+  // Each branch ends a few paces to the walker's left, after nearly as many forward as can be.
+  for paces in each([1, 0, -1], [0, -1, 1], [-1, 1, 0]) {
+    text += "street Fan: 0,0 {99_000_000 * east - paces * north},{99_000_000 * north + paces * east}\n"
+  }
+
+  town = fixtures.town_of(text)
+  facing = Compass.nearest(Vector { x: east, y: north })
+  (hand, paces) = each((Hand.left, 1), (Hand.right, -1))
+  way = choose_exit(
+    town,
+    start(town, "Main", "Fan", facing),
+    :keep(hand, street(town, "Fan")),
+  ).leaving
+  expect (way.x, way.y) == (99_000_000 * east - paces * north, 99_000_000 * north + paces * east)
+}
