@@ -26,6 +26,7 @@ pub data Streets { ways: List<Way> = [] }
 
 // Draws strokes on a lattice of four by four, which may be warped. Each begins on an earlier one,
 // and names are reused, so there are bends, forks, loops, dead ends, bridges and changes of name.
+// A few pieces are then made into divided roads.
 pub fn Streets.random(edit rng: Rng) -> Streets {
   warp = 24 * rng.below(2)
   var spots = List<Spot>()
@@ -54,7 +55,27 @@ pub fn Streets.random(edit rng: Rng) -> Streets {
     }
   }
 
+  for _ in 0..rng.below(8) {
+    streets.divide(streets.ways[rng.below(streets.ways.size)], rng.between(1, 9))
+  }
+
   streets
+}
+
+// Adds another carriageway, which bows out a little from the way, unless it would lie on a street.
+fn Streets.divide(edit self, way: Way, bow: Int) {
+  middle = Spot {
+    x: (way.from.x + way.to.x) / 2 + bow * (way.to.y - way.from.y).sign(),
+    y: (way.from.y + way.to.y) / 2 - bow * (way.to.x - way.from.x).sign(),
+  }
+
+  halves = [Way { ..way, to: middle }, Way { ..way.back(), to: middle }]
+  is_taken = halves.any(half => {
+    @leaving(half.from).any(other => degrees_off(half.bearing(), other).abs() < 1e-6)
+  })
+
+  if is_taken or not @leaving(middle).is_empty() { return }
+  for half in halves { @add(half.street, half.from, half.to) }
 }
 
 fn Streets.add(edit self, street: Str, from: Spot, to: Spot) {
@@ -152,6 +173,15 @@ fn nearest_to(compass: Int, ways: [Way]) -> Way? {
   if rivals == 1 { best } else { none }
 }
 
+fn furthest_to(side: Str, bearing: F64?, ways: [Way]) -> Way? {
+  facing = try bearing
+  clockwise = ways
+    .filter(way => degrees_off(facing, way).abs() <= straight_degrees)
+    .sorted_by(way => degrees_off(facing, way))
+  if clockwise.size < 2 { return none }
+  if side == "left" { clockwise[0] } else { clockwise[clockwise.size - 1] }
+}
+
 fn Streets.way_after(self, came: Way) -> Way? {
   ways = @leaving(came.to).filter(way => way.street == came.street and way.piece != came.piece)
   if ways is [only] { only } else { only_to("ahead", came.bearing(), ways) }
@@ -174,7 +204,13 @@ pub fn Streets.start(self, first: Str, second: Str, compass: Int?) -> Rambler? {
   Rambler { spot, bearing: compass.map(index => 45.0 * F64(index)) }
 }
 
-pub type Opening = onward | around | onward_on(Text) | turn(side: Text, Text) | head(Int, Text)
+pub type Opening =
+  | onward
+  | around
+  | onward_on(Text)
+  | turn(side: Text, Text)
+  | keep(side: Text, Text)
+  | head(Int, Text)
 
 pub fn Opening.words(self) -> Text {
   match self {
@@ -182,6 +218,7 @@ pub fn Opening.words(self) -> Text {
     :around => "Turn around"
     :onward_on(street) => "Continue on {street}"
     :turn(side, street) => "Turn {side} on {street}"
+    :keep(side, street) => "Keep {side} on {street}"
     :head(compass, street) => "Head {compass_names[compass]} on {street}"
   }
 }
@@ -199,6 +236,8 @@ fn Streets.first_way(self, rambler: Rambler, opening: Opening) -> Way? {
     :onward_on(street) =>
       only_to("ahead", rambler.bearing, here.filter(way => way.street == street))
     :turn(side, street) => only_to(side, rambler.bearing, here.filter(way => way.street == street))
+    :keep(side, street) =>
+      furthest_to(side, rambler.bearing, here.filter(way => way.street == street))
     :head(compass, street) => nearest_to(compass, here.filter(way => way.street == street))
   }
 }
@@ -275,11 +314,12 @@ fn try_a_start(edit rng: Rng, streets: Streets) -> (Text, Obeyed?) {
 fn try_a_move(edit rng: Rng, streets: Streets, from: Rambler) -> (Text, Obeyed?) {
   near = if rng.below(8) > 0 { streets.leaving(from.spot) } else { streets.ways }
   street = near[rng.below(near.size)].street
-  opening: Opening = match rng.below(10) {
+  opening: Opening = match rng.below(15) {
     0 | 1 => :onward
     2 => :around
     3 | 4 => :onward_on(street)
     5 | 6 => :head(rng.below(8), street)
+    7..=11 => :keep(if rng.chance(0.5) { "left" } else { "right" }, street)
     else => :turn(if rng.chance(0.5) { "left" } else { "right" }, street)
   }
 

@@ -232,13 +232,16 @@ fn completed(town: City, before: Str) -> List<Text> {
 
 fn Night.expect_completions(self, town: City, before: Str, from: Rambler, compass: Int) {
   var openings: List<Opening> = [:onward, :around]
-  for kind in 0..4 {
+  offered = complete.suggestions(town, before).map(suggestion => suggestion.label)
+  for kind in 0..6 {
     var possible = List<Text>(), words = ""
     for street in street_names {
       opening = [
         Opening.onward_on(street),
         :turn("left", street),
         :turn("right", street),
+        :keep("left", street),
+        :keep("right", street),
         :head(compass, street),
       ][kind]
       words = opening.words().trim_suffix(street)
@@ -248,6 +251,7 @@ fn Night.expect_completions(self, town: City, before: Str, from: Rambler, compas
     }
 
     expect completed(town, before + words) == possible.sorted()
+    expect offered.has(words.trim_end()) == not possible.is_empty()
   }
 
   for opening in openings {
@@ -314,8 +318,8 @@ test "the random nights have every kind of sentence, block and area" {
   nights = List.filled_by(80, seed => Night.random(seed))
   sentences = nights.flat_map(night => night.rambles).flat_map(ramble => ramble.obeyed)
   for words in [
-    "left", "right", "around", "Continue to", "Continue on", "Head", "the end", "the fork",
-    "passing",
+    "Turn left", "Turn right", "Keep left", "Keep right", "around", "Continue to", "Continue on",
+    "Head", "the end", "the fork", "passing",
   ] {
     expect sentences.count(sentence => sentence.text.contains(words) and sentence.walked.size > 1)
       >= 10
