@@ -20,6 +20,7 @@
 - A block that's counted three or more times shows as counted twice.
 - A street within about 27 degrees of the walker's line is straight ahead or behind, and can't be turned onto. "Continue on" takes the first, and "Head" takes a hairpin.
 - "Keep left" and "Keep right" need two or more branches of the street straight ahead, and take the one that's furthest to that side, however small the angle. In all else they're like a turn.
+- A refusal suggests those two if the street that was meant goes straight ahead in two ways, at the walker's corner or at a fork that ends the way to the goal. It doesn't check that the goal lies beyond the fork.
 - "Head north" takes the street's branch that's nearest to north and within 45 degrees of it. It's refused if another is within about 6 degrees of being as near.
 - A sentence that could mean two things stops the trace, as does one that can't be read. So a walk can't start at two streets that meet more than once, and "Turn left on Road to Nowhere" has to be reworded if "Road", "Nowhere" and "Road to Nowhere" are all streets. So has "Turn left on Canal St. Walk to Oak" beside both a Canal St. and a Canal St. Walk.
 - Tab may offer a street that leaves a sentence with two meanings for the moment. If the sentence ends there, it stops the trace.

@@ -1,13 +1,20 @@
 // Says in words why a trace stopped, and what would work instead.
-import ./city { City, StreetId }
+import ./city { City, Step, StreetId }
 import ./geometry { Compass, side_of }
-import ./walk { Walk }
-import ./walker { Pose }
+import ./plan { Team }
+import ./walk
+import ./walker { Course, Pose, Refusal }
 
 // Returns none if every sentence was followed.
-pub fn why_stopped(town: City, traced: Walk) -> Text? {
-  pose = walk.pose_after(traced.legs, traced.legs.size)
-  match try traced.refusal {
+pub fn why_stopped(town: City, team: Team) -> Text? {
+  refusal = try team.walk.refusal
+  pose = walk.pose_after(team.walk.legs, team.walk.legs.size)
+  if (try team.stopping_sentence()).move is :face(course) | :walk(course, _, _)
+      and advice_at_fork(town, pose, course, refusal) is some(advice) {
+    return advice
+  }
+
+  match refusal {
     :unreadable(reason) => reason
     :not_started => "The walk has to begin with \"Start at\" and two streets."
     :never_meet(first, second) => "{both(town, first, second)} don't meet."
@@ -25,6 +32,37 @@ pub fn why_stopped(town: City, traced: Walk) -> Text? {
       "{town.street_name(street)} doesn't reach {goal.words(town)} in that direction."
   }
 }
+
+// Returns none unless the sentence was refused because its street goes straight ahead in two ways,
+// either here or further on.
+fn advice_at_fork(town: City, pose: Pose, course: Course, refusal: Refusal) -> Text? {
+  if refusal is :out_of_reach(street, goal) {
+    first = walker.choose_exit(town, pose, course) catch _ { panic("the walker did set off") }
+    last = walker.route_from(town, first).last() else panic("a route has a first step")
+    if exits_ahead(town, :arrived(last)).count(exit => exit.street == street) < 2 { return none }
+    name = town.street_name(street)
+    return "{name} doesn't reach {goal.words(town)} before it forks. At the fork, try {keeping(name)}."
+  }
+
+  meant = exits_ahead(town, pose).filter(exit => match course {
+    :onward => if pose is :arrived(step) { exit.street == step.street } else { true }
+    :onward_on(street) => exit.street == street
+    :turn(_, street) => exit.street == street and refusal is :wrong_way(..)
+    :head(compass, street) => exit.street == street and compass.describes(exit.leaving)
+    :around | :keep(..) => false
+  })
+
+  branch = try meant.first_where(exit => meant.count(other => other.street == exit.street) >= 2)
+  name = town.street_name(branch.street)
+  "{name} goes straight ahead in two ways here. Try {keeping(name)}."
+}
+
+fn exits_ahead(town: City, pose: Pose) -> List<Step> {
+  (some(corner), some(heading)) = (pose.corner(), pose.heading()) else return []
+  town.corners[corner].exits.filter(exit => side_of(heading, exit.leaving) == :ahead)
+}
+
+fn keeping(name: Str) -> Text { "\"Keep left on {name}\" or \"Keep right on {name}\"" }
 
 // Says where the walker is, such as "at Alder and First, facing north".
 pub fn place(town: City, pose: Pose) -> Text {

@@ -26,11 +26,12 @@ test "an impossible turn stops that team's trace, and no other's" {
   expect teams[1].stopping_sentence() is none
 }
 
-fn ending(text: Str) -> Text {
-  town = oddville()
-  traced = teams_of(town, text)[0].walk
-  explain.why_stopped(town, traced)
-    else explain.place(town, walk.pose_after(traced.legs, traced.legs.size))
+fn ending(text: Str) -> Text { ending_in(oddville(), text) }
+
+fn ending_in(town: City, text: Str) -> Text {
+  team = teams_of(town, text)[0]
+  explain.why_stopped(town, team)
+    else explain.place(town, walk.pose_after(team.walk.legs, team.walk.legs.size))
 }
 
 test "a turn and its walk may be separate sentences" {
@@ -157,4 +158,37 @@ test "keeping left needs a heading, and two branches ahead" {
     "{at_the_fork} Keep left on Ninth.",
   )
   expect last_leg(text) is none
+}
+
+const keeping = "\"Keep left on Park\" or \"Keep right on Park\"."
+
+test "a sentence that's refused at a fork suggests keeping left or right" {
+  start = each(at_the_fork, "Start at Park and Ninth facing west.")
+  sentence = each("Continue to the end", "Continue on Park", "Turn left on Park to the end")
+  expect ending_in(parkway(), "{start} {sentence}")
+    == "Park goes straight ahead in two ways here. Try {keeping}"
+  expect ending_in(parkway(), "{at_the_fork} Head east on Park").ends_with(keeping)
+}
+
+test "so does one that's refused at a fork further on" {
+  expect ending_in(parkway(), "Start at Park and First facing east. Continue to Ninth.")
+    == "Park doesn't reach Ninth before it forks. At the fork, try {keeping}"
+}
+
+test "keeping left or right isn't suggested where it's no help" {
+  (text, reason) = each(
+    ("Start at Park and Ninth facing east. Turn around.", "No one street leads that way."),
+    (
+      "Start at Park and Ninth facing north. Turn left on Park.",
+      "Park goes left in two ways here:",
+    ),
+    ("{at_the_fork} Head north on Park.", "Park doesn't go north here."),
+    ("{at_the_fork} Turn around to Ninth.", "Park doesn't reach Ninth in that direction."),
+    ("Start at Park and Ninth. Keep left on Park.", "The walker isn't facing any way yet."),
+    (
+      "Start at Park and First facing east. Keep left on Park.",
+      "Park doesn't go straight ahead in two ways here. It goes straight ahead (east).",
+    ),
+  )
+  expect ending_in(parkway(), text).starts_with(reason)
 }

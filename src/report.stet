@@ -147,7 +147,7 @@ fn directions(town: City, team: Team) -> Text {
 
   var page = "{team.title()}\n\n{sentence_entries(town, team).join("")}"
   if team.stopping_sentence() is some(sentence)
-      and explain.why_stopped(town, team.walk) is some(reason) {
+      and explain.why_stopped(town, team) is some(reason) {
     page += "\nTHESE DIRECTIONS ARE INCOMPLETE. They stop at sentence {team.walk.legs.size + 1} of {team.sentences.size}:\n"
     page += "  {sentence.text}\n  {reason}\n"
   }

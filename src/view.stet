@@ -191,6 +191,6 @@ fn status_message(state: App) -> (Text, Style) {
     )
   }
 
-  reason = explain.why_stopped(town, team.walk) else panic("a trace only stops for a reason")
+  reason = explain.why_stopped(town, team) else panic("a trace only stops for a reason")
   ("{team.title()} stops at sentence {number}. {reason}", alarm)
 }

@@ -226,10 +226,6 @@ fn exit_to_side(exits: [Step], heading: Vector?, side: Side, street: StreetId) -
   }
 }
 
-fn ways_ahead(exits: [Step], heading: Vector, street: StreetId) -> List<Step> {
-  exits.filter(exit => exit.street == street and side_of(heading, exit.leaving) == :ahead)
-}
-
 fn exit_at_fork(exits: [Step], heading: Vector?, hand: Hand, street: StreetId) -> Step {
   claim every exit: Step {
     (heading is some(facing) and meaning.is_outermost_way(exits, street, facing, hand, exit))
@@ -238,7 +234,7 @@ fn exit_at_fork(exits: [Step], heading: Vector?, hand: Hand, street: StreetId) -
 
   if not exits.any(exit => exit.street == street) { fail Refusal.not_here(street) }
   facing = heading else fail Refusal.no_heading
-  ways = ways_ahead(exits, facing, street)
+  ways = exits.filter(exit => exit.street == street and side_of(facing, exit.leaving) == :ahead)
   if ways.size < 2 { fail Refusal.wrong_way(street, "straight ahead in two ways") }
 
   // There's a tie only if two ways leave in one direction, which a map file can't say.
