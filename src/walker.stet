@@ -237,10 +237,18 @@ fn exit_at_fork(exits: [Step], heading: Vector?, hand: Hand, street: StreetId) -
   ways = exits.filter(exit => exit.street == street and side_of(facing, exit.leaving) == :ahead)
   if ways.size < 2 { fail Refusal.wrong_way(street, "straight ahead in two ways") }
 
+  prove every way in exits {
+    meaning.is_outermost_way(exits, street, facing, hand, way)
+      == (ways.has(way) and is_furthest(ways, hand, way))
+  }
+
   // There's a tie only if two ways leave in one direction, which a map file can't say.
-  ways.first_where(
-    way => ways.all(other => other == way or hand.prefers(way.leaving, other.leaving))
-  ) else fail Refusal.two_ways(street, hand.name)
+  ways.first_where(way => is_furthest(ways, hand, way))
+    else fail Refusal.two_ways(street, hand.name)
+}
+
+fn is_furthest(ways: [Step], hand: Hand, way: Step) -> Bool {
+  ways.all(other => other == way or hand.prefers(way.leaving, other.leaving))
 }
 
 fn exit_by_compass(exits: [Step], compass: Compass, street: StreetId) -> Step {
