@@ -8,7 +8,7 @@ pub const text = """
     Turn right on Birch.
     Continue to Third.                 or "to the end", or "to the fork"
     Continue on Broadway to Cedar.     where a street changes its name
-    Keep left on Park to Ninth.        or "Keep right on Park", at a narrow fork
+    Keep left on Park to Ninth.        or "Keep right on Park", at a fork
     Head southwest on Cedar to First.  for a hairpin, or one of two branches
     Turn around and continue to Fifth, just passing through.
     Note: Look under the bridge.       a line that's printed and not traced

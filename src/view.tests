@@ -92,6 +92,17 @@ test "F1 and F2 open pages, in which typing changes nothing" {
   expect desk.press("\x1b[F").contains("Blocks counted once: 0")
 }
 
+test "the help page shows how to keep left or right, on a screen of 80 by 24" {
+  var desk = Desk.new(started, (80, 24))
+  expect desk.press("\x1bOP")
+    .lines()
+    .any(
+      line => line.contains("Keep left on")
+        and line.contains("Keep right on")
+        and line.contains("fork")
+    )
+}
+
 test "the totals follow each key" {
   var desk = Desk.new(started)
   expect desk.press("Turn left on Alder to Third").contains("2 once  ┄┄ 27 missed  ══ 0 twice")
