@@ -32,9 +32,9 @@ A sentence ends with a period or a new line. A team's area is the one that has i
 
 "Keep left on Park" and "Keep right on Park" are for a fork, such as that of a divided road. Park has to have two or more branches straight ahead, and the walker takes the one that's furthest to their own left or right, however small the angle. Like a turn, they may stand alone.
 
-Some branches still can't be entered at their fork: the middle one of three that are close together (under about 6 degrees apart), and a close pair that the walker can't be made to face, such as one that leaves to the side at a corner where no walk can start. Enter those from the other end, or rename one.
+Some branches still can't be entered at their fork: the middle one of three that are close together, and a close pair that the walker can't be made to face, such as one that leaves to the side at a corner where no walk can start. Enter those from the other end, or rename one.
 
-Put directions on a line of their own. The trace stops at a note if any of its sentences reads as a whole direction on this map, whether or not it could be walked. It stops at a heading if a sentence after a period does, and the team's name then ends at that period. Advice in other words, such as "Turn around if the gate is shut", isn't noticed.
+Put directions on a line of their own. The trace stops at a note if any of its sentences reads as a whole direction on this map, whether or not it could be walked. It stops at a heading if a sentence after a period does, and the team's name then ends at that period. Advice in other words, such as "Turn around if the gate is shut", isn't noticed, and only a period begins a new sentence.
 
 ## Maps
 A point is two whole numbers, east and north, in `meters` or `feet`. Streets meet only where both list the same point, so any other crossing is a bridge. Areas are optional, and each is a box between two points or an outline of three or more. A block is in an area if the spot halfway along its length is inside or on the edge, so one that runs along a shared border is in both.
@@ -48,17 +48,17 @@ A point is two whole numbers, east and north, in `meters` or `feet`. Streets mee
 
 ## What's proved, and what's tested
 Proved, for every call that returns:
-- **The map.** Each block joins the corners at its first and last points and leaves each with the heading of its piece at that end. That doesn't mean that some sentence can get onto it (see NOTES.md). Cutting a map file into blocks is only tested.
-- **Sides.** For any heading and any slant, a street is left, right, ahead or behind by where it lies from the walker's own line.
-- **Setting off.** "Start at" picks the one corner that's on both streets. "Turn left", "Turn right", "Turn around", "Continue", "Continue on" and "Head" each take the way that src/meaning.stet defines, and are refused only if there's none. "Head" takes the street's nearest branch within 45 degrees. Its 6-degree margin over the next is only tested.
+- **The map.** Each block joins the corners at its first and last points and leaves each with the heading of its piece at that end. That doesn't mean that some sentence can get onto it (see Directions, above). Cutting a map file into blocks is only tested.
+- **Sides.** For any heading and any slant, a street is left, right, ahead or behind by where it lies from the walker's own line. Of two branches that are both ahead, so is which one is further left or right.
+- **Setting off.** "Start at" picks the one corner that's on both streets. "Turn left", "Turn right", "Turn around", "Continue", "Continue on", "Keep left", "Keep right" and "Head" each take the way that src/meaning.stet defines, and are refused only if there's none. "Head" takes the street's nearest branch within 45 degrees. Its 6-degree margin over the next is only tested. "Keep left" takes the one of two or more branches ahead that's further left than all the others. That a map file's branches never tie, so that there always is one, is only tested.
 - **Stopping.** A walk keeps to its street, has no block twice, and stops at the first corner that has the named street, the end or the fork. It's refused only if the street doesn't lead there. Apart from a "Start at", a walker never jumps.
-- **The trace.** It follows a team's sentences in order, and ends at the first that can't be followed. A sentence isn't followed if two of the readings that were found for it differ. Finding the sentences and their readings, including the words that mark passing through, is only tested.
+- **The trace.** It follows a team's sentences in order, and ends at the first that can't be followed. A sentence isn't followed if two of the readings that were found for it differ. Finding the sentences and their readings, including the words that mark passing through, is only tested. So are noticing a direction in a note or a heading, and the message that explains a stop.
 - **The tally.** A block is missed, once or twice just when all teams together count it no times, one time or more. Passing through adds nothing, and a block that nobody counts is always missed.
 - **Completion.** Given where the walker is and what the sentence says so far, a street is offered just when the sentence can be walked with it and its name fits the letters typed. Finding those two from the text, matching the letters and inserting the name are only tested.
 - **The pages.** A sentence that walks is printed with the sum of its blocks' lengths, and so are a team's two totals. A team's page ends with just the missed blocks of its area. The last page has each block in the one list that its tally names, under the right count. A block's own length and name, which blocks are in an area, who is said to count a block, the rest of the wording and joining the pages into the printout are only tested.
 - **The screen.** After any key, the text of the three totals and the list of missed blocks come from the tally of the editor's sentences, and the walk to be drawn is a beginning of the trace. That those sentences keep up with the text, that the walk reaches the caret, the distances in the margin and all drawing are only tested.
 - **Saving.** After each save the editor either has a warning to show or has recorded the current text as saved, and it records a change only after a write has succeeded. A save succeeds only once it has written the file or found it as it was left. What's written, and when, is only tested.
 
-The tests compare the program with two separate models of a walker. One is on a grid, at several angles. The other is on random maps with bends, forks, loops, dead ends, changes of name and areas, and checks the printed directions and lists, the completions in mid-walk and the screen's numbers. Names are tested with random periods, on the map and in the text. Saving is tested after a signal, on a full or failing disk, with two editors on one file and with the file removed or replaced.
+The tests compare the program with two separate models of a walker. One is on a grid, at several angles. The other is on random maps with bends, forks, divided roads, loops, dead ends, changes of name and areas, and checks the printed directions and lists, the completions in mid-walk and the screen's numbers. Names are tested with random periods, on the map and in the text, and notes and headings with random mixes of directions and remarks. Areas are tested with blocks and borders that are drawn with random extra points. Saving is tested after a signal, on a full or failing disk, with two editors on one file and with the file removed or replaced.
 
 Checked only at run time: that an index is in range and that a sum doesn't overflow. Nothing proves that the program never panics.
