@@ -1,7 +1,8 @@
 # Notes
 
 ## Open questions about the spec
-- **Should "!" or "?" end a sentence of a note?** Taken as no, since only a period or a new line ends one elsewhere. So the direction in "Note: It's dark! Continue to Third." isn't noticed. Nor is the one in "Team West: Start at Alder and First", which follows no period.
+- **May F4 leave out a name's periods?** The ticket asks for the map's spelling, and also for every block that sentences can count. Taken as yes, but only if no wording of that sentence can be read with them, as with ".38 Road".
+- **May F4 pass through a block before it counts it?** Taken as yes, but only if the walker has no other way on. That takes names such as "Oak" and "Oak Passing Through", since no sentence that counts can end at the second.
 
 ## Rules that must always hold
 1. Every block is reported as exactly one of counted once, missed or counted twice, across all teams. A block that nobody counts is never shown as covered.
@@ -11,8 +12,11 @@
 5. The editor completes only streets that can be reached from there.
 6. The distance printed beside a sentence is the length of the blocks that it walks.
 7. What the coordinator typed is never lost without a word.
-8. A page never gives volunteers a whole direction that the trace has passed over.
+8. A page never gives volunteers a whole direction that the trace has passed over, if it begins a note or follows a period. Only a period begins a new sentence in a note or a heading, so the directions in "Note: It's dark! Continue to Third." and "Team West: Start at Alder and First" aren't noticed.
 9. Drawing more points along a block's line doesn't move it to another area, unless its halfway spot is within one unit of an edge.
+10. F4 changes a block's standing only from missed to counted once, and only among the blocks that it was to count.
+11. No sentence that F4 writes stops the trace, whatever the streets are called.
+12. F4 only adds lines. All that was typed stays, in order, and means what it did.
 
 ## Other rules
 - A block is one stretch of a street between two neighboring corners. One pass counts both sidewalks.
@@ -39,3 +43,8 @@
 - Changes are saved every two seconds and at exit. From the first change or Ctrl-S on, a file that's removed is written again, and one that another program has changed gets a warning and isn't overwritten until Ctrl-O. Text that can't be saved at exit is printed, and the exit code is 1. It goes to no second file.
 - Ctrl-Z never suspends the program. On the help page and the report it does nothing.
 - The printout replaces an earlier one, but never the map or the directions.
+- F4 takes a half-typed sentence as a stop, and an unnamed team as one with no area.
+- For F4, a line that has only white space is blank. The new lines end with CR LF if the line that they follow does.
+- If F4 writes a team's first "Start at" and then needs another, it reports the second as an added start.
+- Where a fork can be left but not entered, F4 counts what's behind it before it leaves. It doesn't promise the fewest starts.
+- A message that lasts until the next key doesn't hide the editor's warning that the text isn't saved.
