@@ -39,6 +39,16 @@ pub fn parkway() -> City {
     """)
 }
 
+// Park divides into three dead ends, which are too close for "Head" to tell apart.
+pub fn trident() -> City {
+  town_of("""
+    street Park: 0,0 100,0 300,10
+    street Park: 100,0 300,0
+    street Park: 100,0 300,-10
+    street First: 0,0 0,100
+    """)
+}
+
 pub const at_the_fork = "Start at Park and First facing east. Continue to the fork."
 
 pub fn street(town: City, name: Str) -> city.StreetId {
