@@ -1,5 +1,5 @@
 // Maps that the tests share.
-import ./city { City }
+import ./city { BlockId, City }
 import ./map_file
 import ./words
 
@@ -53,4 +53,8 @@ pub const at_the_fork = "Start at Park and First facing east. Continue to the fo
 
 pub fn street(town: City, name: Str) -> city.StreetId {
   town.find_street(words.key(name)) else panic("there's no {name}")
+}
+
+pub fn all_blocks(town: City) -> List<BlockId> {
+  List.filled_by(town.blocks.size, at => BlockId.at(town.blocks, at))
 }

@@ -1,5 +1,5 @@
 import random
-import ./fixtures { town_of }
+import ./fixtures { all_blocks, town_of }
 import ./rambler { Streets }
 
 // Tries every walk. Its state is a corner and the wanted blocks so far, which are an index's bits.
@@ -15,10 +15,6 @@ fn least_length(town: City, wanted: [BlockId], starts: [CornerId]) -> Int {
       queue.push((length + town.blocks[exit.block].length, exit.to, done | bit), (a, b) => a < b)
     }
   }
-}
-
-fn all_blocks(town: City) -> List<BlockId> {
-  List.filled_by(town.blocks.size, at => BlockId.at(town.blocks, at))
 }
 
 // Expects an unbroken walk from a start that has every wanted block, and returns its length.
