@@ -58,3 +58,17 @@ pub fn street(town: City, name: Str) -> city.StreetId {
 pub fn all_blocks(town: City) -> List<BlockId> {
   List.filled_by(town.blocks.size, at => BlockId.at(town.blocks, at))
 }
+
+// Returns a map with an avenue at each of the first coordinates, and a row at each of the second.
+pub fn grid_map(easts: [Int], norths: [Int]) -> Text {
+  var text = ""
+  for at, y in norths {
+    text += "street Row {at}: {easts.map(x => "{x},{y}").join(" ")}\n"
+  }
+
+  for at, x in easts {
+    text += "street Avenue {at}: {norths.map(y => "{x},{y}").join(" ")}\n"
+  }
+
+  text
+}

@@ -1,0 +1,73 @@
+// Writes the rest of a team's walk, for F4.
+import ./city { BlockId, City, Step }
+import ./network { Hop }
+import ./phrasebook { Phrasebook }
+import ./route { Route }
+import ./walker { Pose, Purpose }
+
+pub data Addition {
+  lines: List<Text>,
+  block_count: Size,
+  counting_length: Int,
+  passing_length: Int,
+  restarts: Size,  // the starts that come after the walk has begun
+  left_missed: Size,
+}
+
+// Returns sentences that go on from `pose`, and count each of the wanted blocks that any can.
+pub fn Addition.of(town: City, pose: Pose, wanted: [BlockId]) -> Addition {
+  var book = Phrasebook.new(town)
+  found = Route.find(town, edit book, pose, wanted)
+  var lines = lines_for(edit book, pose, found.onward)
+  for hops in found.fresh {
+    start = book.start_for(hops[0].steps, hops[0].purpose) else panic("a route can be started")
+    lines.push(start.line)
+    lines.append(lines_for(edit book, start.pose, hops))
+  }
+
+  all = found.onward + found.fresh.join([])
+  block_count = route.counted_by(all).size
+  Addition {
+    lines,
+    block_count,
+    counting_length: length_for(town, all, :counting),
+    passing_length: length_for(town, all, :passing),
+    restarts: found.fresh.size - if pose is :nowhere and found.fresh.size > 0 { 1 } else { 0 },
+    left_missed: wanted.size - block_count,
+  }
+}
+
+fn length_for(town: City, hops: [Hop], purpose: Purpose) -> Int {
+  hops.sum(hop => if hop.purpose == purpose { walker.length_of(town, hop.steps) } else { 0 })
+}
+
+// Each sentence takes as many hops as it can.
+fn lines_for(edit book: Phrasebook, from: Pose, hops: [Hop]) -> List<Text> {
+  var lines = List<Text>(), pose = from
+  for run in hops.chunks_by(hop => hop.purpose) {
+    steps: List<Step> = run.flat_map(hop => hop.steps)
+    var done = 0
+    while done < steps.size {
+      passage = book.passage(pose, steps[done..], run[0].purpose) else panic("a hop can be said")
+      lines.append(passage.lines)
+      done += passage.step_count
+      pose = :arrived(steps[done - 1])
+    }
+  }
+
+  lines
+}
+
+// This has to fit in two rows of 80 columns.
+pub fn Addition.summary(self, town: City) -> Text {
+  var text = "Added {@block_count.with_noun("block", "blocks")}, "
+    + "counting {town.distance_text(@counting_length)} "
+    + "and passing through {town.distance_text(@passing_length)}."
+  if @restarts == 1 { text += " Added a start." }
+  if @restarts > 1 { text += " Added {@restarts} starts." }
+  if @left_missed > 0 {
+    text += " Left {@left_missed.with_noun("block", "blocks")} missed, which no sentence can count."
+  }
+
+  text
+}
