@@ -3,6 +3,7 @@ import extra/tui
 import ./city { Area, BlockId, City }
 import ./complete { Suggestion }
 import ./coverage { Status }
+import ./finish { Addition }
 import ./plan { Team }
 import ./walk
 import ./walker { Leg, Pose }
@@ -16,6 +17,14 @@ pub table Zoom | title: Str {
   area         | "Map"
   walker       | "Map around the walker"
   whole_map    | "Map of all streets"
+}
+
+// Why F4 writes nothing.
+table Obstacle   | words: Str {
+  no_team        | "the caret isn't in a team. Begin with a line such as \"Team North\"."
+  stopped        | "this team's trace stops. Mend that sentence first (Ctrl-G)."
+  no_area        | "the map has no area for this team. Check the name in its heading."
+  nothing_missed | "this team has no missed blocks left."
 }
 
 // Text that's being read in place of the editor.
@@ -147,8 +156,39 @@ pub fn App.choose_next(edit self) {
 
 pub fn App.accept_suggestion(edit self) {
   suggestion = @suggestions.value.get(@chosen) else return
+  @replace(@caret() - suggestion.typed_size, @caret(), suggestion.text)
+}
+
+// Writes the rest of the current team's walk as one step to undo, or says why it can't.
+pub fn App.finish_walk(edit self) {
+  if @obstacle() is some(obstacle) {
+    @notice = "Nothing added: {obstacle.words}"
+    return
+  }
+
+  team = @current_team() else panic("having no team is an obstacle")
+  wanted = @missed_blocks()
+  pose = walk.pose_after(team.walk.legs, team.walk.legs.size)
+  addition = Addition.of(@town.value, pose, wanted)
+  if addition.lines.size > 0 {
+    (end, line_break) = team.last_line_end()
+    @replace(end, end, line_break + addition.lines.join(line_break))
+  }
+
+  @notice = addition.summary(@town.value)
+}
+
+fn App.obstacle(self) -> Obstacle? {
+  team = @current_team() else return :no_team
+  if team.walk.refusal is not none { return :stopped }
+  if @current_area() is none and @town.value.areas.size > 0 { return :no_area }
+  if @missed_blocks().is_empty() { :nothing_missed } else { none }
+}
+
+// This is a step of its own to undo, and leaves the caret after the new text.
+fn App.replace(edit self, from: Size, to: Size, text: Str) {
   @editor.end_undo_step()
-  _ = @editor.replace(@caret() - suggestion.typed_size, @caret(), suggestion.text)
+  _ = @editor.replace(from, to, text)
   @editor.end_undo_step()
   @retrace()
   @suggest()

@@ -60,6 +60,10 @@ fn lines_for(edit book: Phrasebook, from: Pose, hops: [Hop]) -> List<Text> {
 
 // This has to fit in two rows of 80 columns.
 pub fn Addition.summary(self, town: City) -> Text {
+  if @block_count == 0 {
+    return "Nothing added: no sentence can count the {@left_missed.with_noun("block", "blocks")} left missed."
+  }
+
   var text = "Added {@block_count.with_noun("block", "blocks")}, "
     + "counting {town.distance_text(@counting_length)} "
     + "and passing through {town.distance_text(@passing_length)}."

@@ -17,6 +17,7 @@ pub const text = """
   Keys
     Tab                take the highlighted suggestion
     Shift-Tab, Ctrl-N  highlight the next one
+    F4                 finish this team's walk, to count its missed blocks
     Arrows, Home, End, Page Up, Page Down, Ctrl-Home, Ctrl-End move the caret
     Ctrl-G             go to the next sentence that stops a trace
     Ctrl-Z, Ctrl-R     undo, redo

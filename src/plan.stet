@@ -1,4 +1,5 @@
 // The coordinator's text, divided into teams and sentences and traced on the map.
+import unicode
 import ./city { City }
 import ./grammar
 import ./walk { Walk }
@@ -16,6 +17,17 @@ pub fn Team.title(self) -> Text {
 
 // Returns the sentence at which the trace stops, if it does.
 pub fn Team.stopping_sentence(self) -> read Sentence? { @sentences.get(@walk.legs.size) }
+
+// Returns where the team's last line that isn't blank ends, and the line break to use after it.
+pub fn Team.last_line_end(self) -> (Size, Str) {
+  written = unicode.split_suffix_where(@text, char => char.is_space()).0.size
+  end = written + @text[written..].find_or_end('\n')
+  if @text.bytes[end - 1..].starts_with("\r\n") {
+    (@start + end - 1, "\r\n")
+  } else {
+    (@start + end, "\n")
+  }
+}
 
 // `rest` is all that follows the word "Team" or "Note".
 pub type LineKind = heading(rest: Str) | note(rest: Str) | sentences

@@ -55,7 +55,7 @@ fn editor_screen(edit state: App) {
 
   status_line(state)
   ui.label(
-    "F1 help  F2 report  F3 zoom  ^G next stop  ^Z undo  ^P print  ^Q save and quit",
+    "F1 help  F2 report  F3 zoom  F4 finish  ^G next stop  ^Z undo  ^P print  ^Q quit",
     style: Style { dim: true },
   )
   if ui.is_pressed(:function(1)) { state.open_page("Help", help.text) }
@@ -64,6 +64,7 @@ fn editor_screen(edit state: App) {
   }
 
   if ui.is_pressed(:function(3)) { state.next_zoom() }
+  if ui.is_pressed(:function(4)) { state.finish_walk() }
 }
 
 // This is also the map's legend.
