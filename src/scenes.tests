@@ -41,6 +41,28 @@ test "a kill loses nothing that was typed three seconds before" with scenarios {
   })
 }
 
+test "what F4 writes is saved with no other key" with scenarios {
+  with_files(() => {
+    write_file("walks.txt", "Team West")
+    editor = start_editor()
+    editor.type_text("\x1bOS")
+    _ = tasks.sleep(3s)
+    editor.signal(:kill)
+    expect read_file("walks.txt") is some(text) and text.starts_with("Team West\nStart at ")
+  })
+}
+
+test "F4's summary doesn't hide that its sentences weren't saved" with scenarios {
+  with_files(() => {
+    write_file("walks.txt", "Team West")
+    editor = start_editor()
+    write_file("walks.txt", "Theirs")
+    editor.type_text("\x1bOS")
+    expect comes_to_show(editor, "Not saved") and comes_to_show(editor, "Added 17 blocks")
+    editor.signal(:kill)
+  })
+}
+
 test "two editors don't overwrite each other unless they're told to" with scenarios {
   with_files(() => {
     first = start_editor()

@@ -168,11 +168,18 @@ fn draw_suggestions(edit frame: Frame, state: App) {
 fn status_line(state: App) {
   (message, style) = status_message(state)
   ui.column(height: :fixed(2), () => ui.text(message, style: style))
+
+  // A save may fail while a notice is up, and there may be no next key for a long time.
+  if state.notice is not none and save_warning(state) is some(warning) {
+    ui.text(warning, style: alarm)
+  }
 }
+
+fn save_warning(state: App) -> Text? { "Not saved: {try state.save_problem}" }
 
 fn file_message(state: App) -> (Text, Style)? {
   if state.notice is some(notice) { return (notice, Style { bold: true }) }
-  ("Not saved: {try state.save_problem}", alarm)
+  (try save_warning(state), alarm)
 }
 
 fn status_message(state: App) -> (Text, Style) {
