@@ -1,3 +1,4 @@
+import random
 import ./coverage
 import ./fixtures { all_blocks, grid_map, town_of, trident }
 import ./plan
@@ -85,4 +86,43 @@ test "the walk goes on from a turn that stands alone" {
     "Turn right on Alder and continue to First, just passing through.",
     "Turn right on First and continue to the end.",
   ]
+}
+
+type Place = (Int, Int)
+
+fn grid_distance(a: Place, b: Place) -> Int { (a.0 - b.0).abs() + (a.1 - b.1).abs() }
+
+// Tries every way to pair off all but one of an odd number of corners. The walk ends at that one.
+fn least_repeats(odd: [Place]) -> Int {
+  if odd.size < 2 { return 0 }
+  var best = if odd.size % 2 == 1 { least_repeats(odd[1..]) } else { Int.max_value() }
+  for at in 1..odd.size {
+    best = min(best, grid_distance(odd[0], odd[at]) + least_repeats(odd[1..at] + odd[at + 1..]))
+  }
+
+  best
+}
+
+test "an uneven grid in a larger town gets the shortest walk, from any start or none" (seed: Int) {
+  var rng = random.new(seed), easts: List<Int> = [0], norths: List<Int> = [0]
+  for at in 0..5 {
+    easts.push(easts[at] + rng.between(1, 10 << rng.below(7)))
+    norths.push(norths[at] + rng.between(1, 10 << rng.below(7)))
+  }
+
+  (xs, ys) = (easts[1..rng.between(3, 5)], norths[1..rng.between(3, 5)])
+  (east, north) = (xs[xs.size - 1], ys[ys.size - 1])
+  town = town_of("{grid_map(easts, norths)}area A: {xs[0]},{ys[0]} {east},{north}")
+  corners = xs.flat_map(x => ys.map(y => (x, y)))
+  odd = corners.filter(((x, y)) => (x == xs[0] or x == east) != (y == ys[0] or y == north))
+  entrances = corners.map(corner => (corner, least_repeats(odd + [corner])))
+  expect Addition.of(town, :nowhere, town.areas[0].blocks).passing_length
+    == entrances.map(((_, repeats)) => repeats).min()
+
+  start = city.CornerId.at(town.corners, rng.below(town.corners.size))
+  point = town.corners[start].point
+  expect Addition.of(town, :started(start, :north), town.areas[0].blocks).passing_length
+    == entrances
+      .map(((corner, repeats)) => grid_distance((point.x, point.y), corner) + repeats)
+      .min()
 }
