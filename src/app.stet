@@ -161,6 +161,22 @@ pub fn App.accept_suggestion(edit self) {
 
 // Writes the rest of the current team's walk as one step to undo, or says why it can't.
 pub fn App.finish_walk(edit self) {
+  // The harm: people are counted twice, or a block is lost, or a team is given another's.
+  claim every block, status in @statuses.value {
+    status == (old @statuses).value[block]
+      or (status == :once and any missed in (old self).missed_blocks() { Int(missed) == block })
+  }
+
+  // The text changes only for a team that has an area if any does, and a trace that doesn't stop
+  // before or after.
+  claim if @text() != (old self).text() {
+    (old self).current_team() is some(team)
+      and team.walk.refusal is none
+      and (@town.value.areas.is_empty() or @town.value.find_area(team.name) is not none)
+      and @current_team() is some(finished)
+      and finished.walk.refusal is none
+  }
+
   if @obstacle() is some(obstacle) {
     @notice = "Nothing added: {obstacle.words}"
     return
@@ -172,10 +188,30 @@ pub fn App.finish_walk(edit self) {
   addition = Addition.of(@town.value, pose, wanted)
   if addition.lines.size > 0 {
     (end, line_break) = team.last_line_end()
+    before = copy @statuses
     @replace(end, end, line_break + addition.lines.join(line_break))
+
+    // The route isn't proved, so the trace judges it. A panic takes back all that this key did.
+    if not (@current_team() is some(finished) and finished.walk.refusal is none) {
+      panic("the new sentences stop the trace")
+    }
+
+    if not only_fills(before.value, @statuses.value, wanted) {
+      panic("the new sentences count a block that they shouldn't")
+    }
   }
 
   @notice = addition.summary(@town.value)
+}
+
+// Returns whether each status is as it was, or is that of a wanted block that's now counted once.
+fn only_fills(before: [Status], after: [Status], wanted: [BlockId]) -> Bool {
+  fillable = Set.of(wanted.map(block => Int(block)))
+  for block, status in after {
+    if status != before[block] and not (status == :once and fillable.has(block)) { return false }
+  }
+
+  true
 }
 
 fn App.obstacle(self) -> Obstacle? {

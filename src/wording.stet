@@ -6,6 +6,11 @@ import ./walker { Course, Move }
 
 // Returns a line that means this move, or none if the streets' names spoil every wording of it.
 pub fn line_for(town: City, move: Move) -> Text? {
+  // The harm: a street's name makes the trace stop at the line, or read it as something else.
+  claim if result is some(line) {
+    grammar.split_sentences(town, line) == [(0, line.size)] and grammar.parse(town, line) == move
+  }
+
   parts = try parts_of(town, move)
   first_readable(town, move, "", parts)
     else first_readable(town, move, "", parts.map(part => part.map(text => without_periods(text))))
@@ -15,6 +20,8 @@ pub fn line_for(town: City, move: Move) -> Text? {
 type Part = List<Text>
 
 fn first_readable(town: City, move: Move, beginning: Str, parts: [Part]) -> Text? {
+  claim if result is some(line) { reads_as(town, line, move) }
+
   if parts.is_empty() {
     line = "{beginning[..1].upper_ascii()}{beginning[1..].trim_suffix(".")}."
     return if reads_as(town, line, move) { line } else { none }
