@@ -14,7 +14,7 @@ const name_lists: List<List<Text>> = [
   ["Road to Nowhere", "Road", "Nowhere", "Road to the End", "Nowhere to Road"],
   ["Lewis and Clark", "Lewis", "Clark", "Clark and Lewis", "Lewis Facing West"],
   ["Canal St.", "Canal St. Walk", "Canal St. Turn Around", ".38 (Team)", "The Corner of Canal St"],
-  ["Oak", "Oak Just", "Oak and Continue", "Note: Then", "Oak and"],
+  ["Oak", "Oak Just", "Oak and Continue", "Note: Then E\u{301}\x01街,", "Oak and"],
   ["Oak", "Elm", "Oak Passing Through", "Ash", "Elm, Just Passing Through"],
   ["Oak", "Elm", "Oak Passing Through", "Oak Just Passing Through", "The End Passing Through"],
 ]
