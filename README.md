@@ -15,6 +15,7 @@ The sample misses ten blocks and counts one twice, for you to mend. To start afr
 | Ctrl-G | Goes to the next sentence that stops a trace |
 | Ctrl-Z, Ctrl-R | Undoes, redoes |
 | F1, F2, F3 | Shows all keys and sentences, shows the report, changes the zoom |
+| F4 | Writes the rest of the walk for the team that the caret is in |
 | Ctrl-P | Writes printout.txt, or the file named by `--out`: a page for each team, then every block |
 | Ctrl-Q | Saves and quits |
 
@@ -35,6 +36,13 @@ A sentence ends with a period or a new line. A team's area is the one that has i
 Some branches still can't be entered at their fork: the middle one of three that are close together, and a close pair that the walker can't be made to face, such as one that leaves to the side at a corner where no walk can start. Enter those from the other end, or rename one.
 
 Put directions on a line of their own. The trace stops at a note if any of its sentences reads as a whole direction on this map, whether or not it could be walked. It stops at a heading if a sentence after a period does, and the team's name then ends at that period. Advice in other words, such as "Turn around if the gate is shut", isn't noticed, and only a period begins a new sentence.
+
+## Finishing a walk
+F4 adds sentences below the team's last line, to count each block of its area that all the teams still miss. On a map with no areas, that's every missed block. They go on from where the team's directions end, and all else that they walk is marked as just passing through. There's a "Start at" only if the team has none, or once no sentences lead to the blocks that are left. A block that no sentence can count stays missed. The screen says what was added, and one Ctrl-Z takes it all back.
+
+Where the blocks to count are a whole rectangular grid, the walk is at most 5% longer than the shortest possible, unless names that run together leave no way to say some of its turns. Elsewhere F4 keeps the passing through short, but the walk needn't be the shortest.
+
+F4 writes nothing, and says why, if the caret is in no team, if the team's trace stops, if the map has areas but none for this team, or if there's no missed block that it can count.
 
 ## Maps
 A point is two whole numbers, east and north, in `meters` or `feet`. Streets meet only where both list the same point, so any other crossing is a bridge. Areas are optional, and each is a box between two points or an outline of three or more. A block is in an area if the spot halfway along its length is inside or on the edge, so one that runs along a shared border is in both.
@@ -59,6 +67,8 @@ Proved, for every call that returns:
 - **The screen.** After any key, the text of the three totals and the list of missed blocks come from the tally of the editor's sentences, and the walk to be drawn is a beginning of the trace. That those sentences keep up with the text, that the walk reaches the caret, the distances in the margin and all drawing are only tested.
 - **Saving.** After each save the editor either has a warning to show or has recorded the current text as saved, and it records a change only after a write has succeeded. A save succeeds only once it has written the file or found it as it was left. What's written, and when, is only tested.
 
-The tests compare the program with two separate models of a walker. One is on a grid, at several angles. The other is on random maps with bends, forks, divided roads, loops, dead ends, changes of name and areas, and checks the printed directions and lists, the completions in mid-walk and the screen's numbers. Names are tested with random periods, on the map and in the text, and notes and headings with random mixes of directions and remarks. Areas are tested with blocks and borders that are drawn with random extra points. Saving is tested after a signal, on a full or failing disk, with two editors on one file and with the file removed or replaced.
+F4's choice of route isn't proved. Its result is checked on every call, and it's proved that no call returns without passing. Each line is kept only if it reads back as the one sentence that was meant. Then the new text is traced: the team's trace mustn't stop, and a block may change only from missed to counted once, and only if it was to be counted. If that check ever failed, the key would panic and the editor would go back to how it was. It's also proved that F4 leaves the text alone for no team, a stopped team or one that lacks an area on a map that has some. The rest is only tested: that it only adds lines, where they go, that it counts all that it can, when it starts again, the walk's length, its speed and the summary.
+
+The tests compare the program with two separate models of a walker. One is on a grid, at several angles. The other is on random maps with bends, forks, divided roads, loops, dead ends, changes of name and areas, and checks the printed directions and lists, the completions in mid-walk and the screen's numbers. Names are tested with random periods, on the map and in the text, and notes and headings with random mixes of directions and remarks. Areas are tested with blocks and borders that are drawn with random extra points. F4 is tested on random maps with awkward names, against a search that tries every sentence, and its distances against searches that try every walk. Saving is tested after a signal, on a full or failing disk, with two editors on one file and with the file removed or replaced.
 
 Checked only at run time: that an index is in range and that a sum doesn't overflow. Nothing proves that the program never panics.
