@@ -1,8 +1,9 @@
 # Notes
 
 ## Open questions about the spec
-- **May F4 leave out a name's periods?** The ticket asks for the map's spelling, and also for every block that sentences can count. Taken as yes, but only if no wording of that sentence can be read with them, as with ".38 Road".
-- **May F4 pass through a block before it counts it?** Taken as yes, but only if the walker has no other way on. That takes names such as "Oak" and "Oak Passing Through", since no sentence that counts can end at the second.
+- **Are closing parentheses a remark if the sentence reads on through them?** Taken as no, so "Continue to Third (passing through)", "Continue to Main (North)", "Start at Alder and First (facing east)" and "Turn left on Third (to Birch)" mean what they always have. Rules 2 and 11 need the first two. The others are kept so that saved directions don't change their meaning.
+- **What if a remark says "just passing through" among other words?** Rule 2 is taken to outrank the remark. If that or "passing through" is a clause of its own, as in "(just passing through, stay on the lit side)", the stretch is passed through. If it's unclear, as in "(we're just passing through)" or "(passing through here)", a sentence that would count stops the trace. "(watch for trucks passing through)" is advice.
+- **May a remark hold a whole direction?** Taken as no. Rule 8 forbids one after a period, as in "(It's dark. Turn around.)". One that begins the remark, as in "(then turn around)", is taken like one that begins a note. Both stop the trace at the remark's sentence.
 
 ## Rules that must always hold
 1. Every block is reported as exactly one of counted once, missed or counted twice, across all teams. A block that nobody counts is never shown as covered.
@@ -12,11 +13,13 @@
 5. The editor completes only streets that can be reached from there.
 6. The distance printed beside a sentence is the length of the blocks that it walks.
 7. What the coordinator typed is never lost without a word.
-8. A page never gives volunteers a whole direction that the trace has passed over, if it begins a note or follows a period. Only a period begins a new sentence in a note or a heading, so the directions in "Note: It's dark! Continue to Third." and "Team West: Start at Alder and First" aren't noticed.
+8. A page never gives volunteers a whole direction that the trace has passed over, if it begins a note or a remark or follows a period. A direction with a remark of its own is a whole one. Only a period begins a new sentence in a note, a remark or a heading, so the directions in "Note: It's dark! Continue to Third." and "Team West: Start at Alder and First" aren't noticed.
 9. Drawing more points along a block's line doesn't move it to another area, unless its halfway spot is within one unit of an edge.
 10. F4 changes a block's standing only from missed to counted once, and only among the blocks that it was to count.
 11. No sentence that F4 writes stops the trace, whatever the streets are called.
 12. F4 only adds lines. All that was typed stays, in order, and means what it did.
+13. A remark is printed whole, with the sentence that it follows.
+14. Adding advice such as "(look under the bridge)" to a sentence changes no distance and no block's standing.
 
 ## Other rules
 - A block is one stretch of a street between two neighboring corners. One pass counts both sidewalks.
@@ -38,11 +41,18 @@
 - Names match whatever their case, and whatever periods, commas, colons, semicolons or parentheses they have. They can't be shortened.
 - A period doesn't end a sentence if the next word carries it on, as in "Main St. and First" or "Continue to Fifth. Just passing through".
 - In a note or a heading, a direction also ends at a period before a capital, or at any period if it began in lower case. So "Note: Continue to Elm Ave. Just be careful" stops the trace, and "Note: Continue to Elm Ave. if it's open" doesn't, on a map that has "Elm Ave.".
+- Parentheses after a period aren't a remark, as in "Continue to Third. (It's dark)", unless the map has that period in a name, as in "Continue to Elm Ave. (it's dark)". Even then, a whole direction in them is a sentence of its own.
+- The next word may carry a sentence on past a remark's closing period, as it would without the remark: "Continue to Fifth (it's dark). Just passing through".
+- Parentheses with no word in them aren't a remark, and nor are those that aren't closed yet, so the editor may suggest something there.
+- A sentence that would be refused without its remark gives that reason, whatever the remark says.
 - A note is one sentence in the numbering, and so is the rest of a heading from its first direction.
 - A map is refused if a street is joined to no other, two stretches leave a point in exactly one direction, an area has no blocks, or a street is called "The End" or "The Fork". A line that begins with # is a comment.
 - Changes are saved every two seconds and at exit. From the first change or Ctrl-S on, a file that's removed is written again, and one that another program has changed gets a warning and isn't overwritten until Ctrl-O. Text that can't be saved at exit is printed, and the exit code is 1. It goes to no second file.
 - Ctrl-Z never suspends the program. On the help page and the report it does nothing.
 - The printout replaces an earlier one, but never the map or the directions.
+- F4 spells a name as the map does. It leaves out the name's periods only if no wording of that sentence can be read with them, as with ".38 Road".
+- F4 passes through a block before it counts it only if the walker has no other way on. That takes names such as "Oak" and "Oak Passing Through", since no sentence that counts can end at the second.
+- F4 writes no remarks.
 - F4 takes a half-typed sentence as a stop, and an unnamed team as one with no area.
 - For F4, a line that has only white space is blank. The new lines end with CR LF if the line that they follow does.
 - If F4 writes a team's first "Start at" and then needs another, it reports the second as an added start.
