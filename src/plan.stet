@@ -2,6 +2,7 @@
 import unicode
 import ./city { City }
 import ./grammar
+import ./remark
 import ./walk { Walk }
 import ./walker { Move }
 import ./words
@@ -117,15 +118,7 @@ fn Team.of(town: City, text: Str, start: Size) -> Team {
         end: offset + line.size,
         move: if grammar.find_direction(town, rest) is none { :note } else { misplaced },
       })
-      :sentences => for (from, to) in grammar.split_sentences(town, line) {
-        move = grammar.parse(town, line[from..to])
-        sentences.push(Sentence {
-          text: line[from..to],
-          start: offset + from,
-          end: offset + to,
-          move,
-        })
-      }
+      :sentences => sentences.append(sentences_of(town, line, offset))
     }
 
     offset += line.size + 1
@@ -133,6 +126,16 @@ fn Team.of(town: City, text: Str, start: Size) -> Team {
 
   traced = Walk.of(town, sentences.map(sentence => sentence.move))
   Team { name, text, start, sentences, walk: traced }
+}
+
+fn sentences_of(town: City, line: Str, offset: Size) -> List<Sentence> {
+  bare = remark.blank_out(line, remark.find_all(town, line))
+  grammar.split_sentences(town, bare).map(((from, to)) => Sentence {
+    text: line[from..to],
+    start: offset + from,
+    end: offset + to,
+    move: grammar.parse(town, bare[from..to]),
+  })
 }
 
 fn moved(take team: Team, start: Size) -> Team {

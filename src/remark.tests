@@ -1,0 +1,135 @@
+import ./coverage { Status }
+import ./explain
+import ./fixtures { riverside, town_of }
+import ./plan { Team }
+import ./report
+import ./walker { Move }
+
+const started = "Team West\nStart at Alder and First facing east.\n"
+
+fn west(text: Str) -> Team { plan.teams_of(riverside(), started + text)[0] }
+
+fn page_of(text: Str) -> Text {
+  town = riverside()
+  report.pages(town, plan.teams_of(town, text))[0]
+}
+
+// Returns how many blocks are counted once, missed and counted twice.
+fn totals(text: Str) -> List<Int> {
+  statuses = coverage.statuses(29, plan.teams_of(riverside(), text))
+  Status.all.map(status => statuses.count(other => other == status))
+}
+
+// Returns the number of the sentence that stops West's trace, and why.
+fn stop(text: Str) -> (Int, Text)? {
+  team = west(text)
+  (team.walk.legs.size + 1, try explain.why_stopped(riverside(), team))
+}
+
+fn moves(town: City, text: Str) -> List<Move> {
+  plan.teams_of(town, text)[0].sentences.map(sentence => sentence.move)
+}
+
+test "a remark is printed with its sentence" {
+  text = """
+    Team West
+    Start at Alder and First facing east (meet by the library).
+    Continue to Third (look under the bridge).
+    """
+  expect page_of(text.replace("\n", each("\n", "\r\n"))).starts_with("""
+    Team West
+
+      1. Start at Alder and First facing east (meet by the library).
+      2. Continue to Third (look under the bridge).                           240 m
+
+    Counting 240 m
+    """)
+  expect totals(text) == [2, 27, 0]
+}
+
+test "a remark's periods don't end its sentence, and the end of the line does" {
+  text = started
+    + "Continue to Third (It's dark here. Bring a light, stay together, and look in every doorway.). "
+    + "Turn left on Third and continue to Birch (both sides){each("", " ", "\r\n")}"
+  expect page_of(text).contains("""
+      2. Continue to Third (It's dark here. Bring a light, stay together,
+         and look in every doorway.).                                         240 m
+      3. Turn left on Third and continue to Birch (both sides)                100 m
+
+    Counting 340 m
+    """)
+  expect totals(text) == [3, 26, 0]
+}
+
+test "a stretch that's passed through may have a remark" {
+  mark = each(", just passing through", " (passing through)")
+  text = "{started}Continue to Third{mark} (stay on the lit side)."
+  expect page_of(text).contains("Counting 0 m, passing through 240 m.")
+  expect totals(text) == [0, 29, 0]
+}
+
+test "a sentence with a remark is refused for the same reason as without" {
+  turn = each("Turn right on Third", "Turn left on Thrid", "Turn left on")
+  stopped = stop("Continue to Third.\n{turn} (by the church).\nContinue to Birch.")
+  expect stopped is some((3, _)) and stopped == stop("Continue to Third.\n{turn}.")
+}
+
+test "a turn with a remark leads on to the next sentence" {
+  text =
+    "Continue to Third.\nTurn left on Third (by the church).{each("\n", " ")}Continue to Birch."
+  expect stop(text) is none and page_of(started + text).contains("Counting 340 m")
+}
+
+test "other parentheses are read as if they were spaces" {
+  (text, number) = each(
+    ("Continue to Third (look under the bridge.", 2),
+    ("Continue (carefully) to Third.", 2),
+    ("(Look under the bridge).", 2),
+    ("Continue to Third (look under\nthe bridge).", 2),
+    ("Continue to Third (look (twice) under the bridge).", 2),
+    ("Continue to Third (look under the bridge (twice)).", 2),
+    ("Continue to Third (dark) (look under the bridge).", 2),
+    ("Continue to Third (dark), just passing through.", 2),
+    ("Continue to Third (It's dark.) Turn around.", 2),
+    ("Continue to Third. (Look under the bridge).", 3),
+    ("Continue to Third (dark). (Look under the bridge).", 3),
+  )
+  expect stop(text) is some((at, _)) and at == number
+  expect stop(text) == stop(text.replace("(dark). ", ". ").replace("(", " ").replace(")", " "))
+}
+
+const bracketed = """
+  street Main: 0,0 100,0 200,0 300,0 400,0
+  street Oak: 0,0 0,100
+  street Oak (North): 100,0 100,100
+  street Elm Ave.: 200,0 200,100
+  street Ash (Old). Side: 300,0 300,100
+  street Pine (E.) Row: 400,0 400,100
+  """
+
+test "parentheses that a sentence reads on through aren't a remark" {
+  town = town_of(bracketed)
+  line = each(
+    "Continue to Oak (North).",
+    "Continue to Ash (Old). Side.",
+    "Continue to Elm Ave. (just passing through).",
+    "Continue to Elm Ave. (Turn around).",
+    "Turn around. Start at Main and Oak (facing east).",
+    "Turn left on Main (to Oak)",
+    "Turn around (...).",
+  )
+  expect find_all(town, line).is_empty()
+  expect not moves(town, line).any(move => move is :unreadable(_))
+}
+
+test "a remark may follow a name's own period or parentheses" {
+  town = town_of(bracketed)
+  sentence = each("Continue to Elm Ave.", "Continue to Oak (North)", "Continue to Oak")
+  advice = each("walk slowly", "Just be careful.", "north side", "café")
+  expect moves(town, "{sentence} ({advice}). Turn around") == moves(town, "{sentence}\nTurn around")
+}
+
+test "a sentence is carried on past a remark's period as it would be without the remark" {
+  expect page_of("{started}Continue to Third (it's dark). Just passing through.")
+    .contains("Counting 0 m, passing through 240 m.")
+}
