@@ -3,13 +3,25 @@ import ./city { City, Step, StreetId }
 import ./geometry { Compass, side_of }
 import ./plan { Team }
 import ./walk
-import ./walker { Course, Pose, Refusal }
+import ./walker { Course, Move, Pose, Refusal }
 
 // Returns none if every sentence was followed.
 pub fn why_stopped(town: City, team: Team) -> Text? {
   refusal = try team.walk.refusal
   pose = walk.pose_after(team.walk.legs, team.walk.legs.size)
-  if (try team.stopping_sentence()).move is :face(course) | :walk(course, _, _)
+  sentence = try team.stopping_sentence()
+
+  // What's wrong with the sentence itself comes before what's wrong with its remark.
+  if sentence.remarks.size > 0 {
+    bare = sentence.bare_move(town)
+    _ = walker.follow(town, pose, bare) catch own { return why_refused(town, pose, bare, own) }
+  }
+
+  why_refused(town, pose, sentence.move, refusal)
+}
+
+fn why_refused(town: City, pose: Pose, move: Move, refusal: Refusal) -> Text {
+  if move is :face(course) | :walk(course, _, _)
       and advice_at_fork(town, pose, course, refusal) is some(advice) {
     return advice
   }

@@ -263,6 +263,21 @@ fn is_full_stop(town: City, before: [Word], next: Word) -> Bool {
   not is_abbreviation and not (in_names + in_phrases).any(key => key.starts_with(next.key))
 }
 
+// Returns the byte offsets of what's in the parentheses straight after this word, if they're placed
+// as a remark is: before a period or the end of the text.
+pub fn closing_pair(town: City, text: Str, word: Word) -> (Size, Size)? {
+  var rest = text[word.end..]
+  if rest.starts_with(".") and town.is_abbreviation(word) { rest = rest[1..] }
+  opened =
+    unicode.split_prefix_where(rest, char => words.is_separator(char) and char is not '.' | '(').1
+  (inside, some(after)) = (try opened.strip_prefix("(")).cut(')') else return none
+  if inside.has('(') or words.first(inside) is none { return none }
+  next = unicode.split_prefix_where(after, char => char.is_space()).1
+  if not (next.is_empty() or next.starts_with(".")) { return none }
+  start = text.size - opened.size + 1
+  (start, start + inside.size)
+}
+
 // Returns the byte offset of the first sentence of free text that reads as a whole direction.
 pub fn find_direction(town: City, text: Str) -> Size? {
   all = words.split(text)
@@ -283,6 +298,7 @@ pub fn find_direction(town: City, text: Str) -> Size? {
 // past the period of "Continue to Third. Just be careful", but a reader goes by the capitals.
 fn could_end(town: City, text: Str, rest: [Word], count: Size) -> Bool {
   next = rest.get(count) else return true
+  if closing_pair(town, text, rest[count - 1]) is not none { return true }
   has_period_before(text, rest, count)
     and (is_full_stop(town, rest[..count], next)
       or is_lower(text, rest[0])

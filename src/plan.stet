@@ -2,13 +2,18 @@
 import unicode
 import ./city { City }
 import ./grammar
-import ./remark
+import ./remark { Remark }
 import ./walk { Walk }
 import ./walker { Move }
 import ./words
 
-// Here and in Team, `start` and `end` are byte offsets in the whole text.
-pub data Sentence { text: Text, start: Size, end: Size, move: Move }
+// Here and in Team, `start` and `end` are byte offsets in the whole text. A remark's are in `text`.
+pub data Sentence { text: Text, start: Size, end: Size, move: Move, remarks: List<Remark> = [] }
+
+// Returns what a sentence of directions would mean without its remark.
+pub fn Sentence.bare_move(self, town: City) -> Move {
+  grammar.parse(town, remark.blank_out(@text, @remarks))
+}
 
 pub data Team { name: Text, text: Text, start: Size, sentences: List<Sentence>, walk: Walk }
 
@@ -129,12 +134,17 @@ fn Team.of(town: City, text: Str, start: Size) -> Team {
 }
 
 fn sentences_of(town: City, line: Str, offset: Size) -> List<Sentence> {
-  bare = remark.blank_out(line, remark.find_all(town, line))
-  grammar.split_sentences(town, bare).map(((from, to)) => Sentence {
-    text: line[from..to],
-    start: offset + from,
-    end: offset + to,
-    move: grammar.parse(town, bare[from..to]),
+  all = remark.find_all(town, line)
+  bare = remark.blank_out(line, all)
+  grammar.split_sentences(town, bare).map(((from, to)) => {
+    var move = grammar.parse(town, bare[from..to]), remarks = List<Remark>()
+    for each in all[all.partition_point(other => other.start < from)..] {
+      if each.start >= to { break }
+      move = remark.applied(town, line[each.start..each.end], move)
+      remarks.push(Remark { start: each.start - from, end: each.end - from })
+    }
+
+    Sentence { text: line[from..to], start: offset + from, end: offset + to, move, remarks }
   })
 }
 

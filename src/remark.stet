@@ -1,26 +1,12 @@
 // Finds the remarks in parentheses that end a line's sentences. They're for the volunteers, so the
 // grammar is given the line with their words blanked out.
-import unicode
 import ./city { City }
 import ./grammar
-import ./words { Word }
+import ./walker { Move }
+import ./words
 
 // The byte offsets of what's between a pair of parentheses.
 pub data Remark { start: Size, end: Size }
-
-// Returns the pair that comes straight after this word, if a period or the text's end comes next.
-fn pair_after(town: City, text: Str, word: Word) -> Remark? {
-  var rest = text[word.end..]
-  if rest.starts_with(".") and town.is_abbreviation(word) { rest = rest[1..] }
-  opened =
-    unicode.split_prefix_where(rest, char => words.is_separator(char) and char is not '.' | '(').1
-  (inside, some(after)) = (try opened.strip_prefix("(")).cut(')') else return none
-  if inside.has('(') or words.first(inside) is none { return none }
-  next = unicode.split_prefix_where(after, char => char.is_space()).1
-  if not (next.is_empty() or next.starts_with(".")) { return none }
-  start = text.size - opened.size + 1
-  Remark { start, end: start + inside.size }
-}
 
 // A pair isn't a remark if its sentence reads on through it, as in "Continue to Main (North)" or
 // "Continue to Third (passing through)".
@@ -29,7 +15,8 @@ pub fn find_all(town: City, line: Str) -> List<Remark> {
   all = words.split(line)
   var found = List<Remark>(), first: Size = 0
   for word in all {
-    pair = pair_after(town, line, word) else continue
+    (open, close) = grammar.closing_pair(town, line, word) else continue
+    pair = Remark { start: open, end: close }
     from = all[first].start
     (start, _) =
       grammar.split_sentences(town, line[from..word.end]).last() else panic("there's a word")
@@ -61,4 +48,19 @@ pub fn blank_out(text: Str, remarks: [Remark]) -> Text {
   }
 
   blanked + text[blanked.size..]
+}
+
+// Returns the move of a sentence that has this remark, given its move without it.
+pub fn applied(town: City, remark: Str, bare: Move) -> Move {
+  // The harm: the volunteers follow a direction that the trace has passed over.
+  claim if grammar.find_direction(town, remark) is not none { result is :unreadable(_) }
+
+  // Advice changes nothing.
+  claim if grammar.find_direction(town, remark) is none { result == bare }
+
+  if grammar.find_direction(town, remark) is not none {
+    return :unreadable("Put directions outside the parentheses. A remark isn't traced.")
+  }
+
+  bare
 }

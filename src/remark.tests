@@ -70,7 +70,8 @@ test "a stretch that's passed through may have a remark" {
 
 test "a sentence with a remark is refused for the same reason as without" {
   turn = each("Turn right on Third", "Turn left on Thrid", "Turn left on")
-  stopped = stop("Continue to Third.\n{turn} (by the church).\nContinue to Birch.")
+  remark = each("by the church", "Dark. Turn around.")
+  stopped = stop("Continue to Third.\n{turn} ({remark}).\nContinue to Birch.")
   expect stopped is some((3, _)) and stopped == stop("Continue to Third.\n{turn}.")
 }
 
@@ -132,4 +133,29 @@ test "a remark may follow a name's own period or parentheses" {
 test "a sentence is carried on past a remark's period as it would be without the remark" {
   expect page_of("{started}Continue to Third (it's dark). Just passing through.")
     .contains("Counting 0 m, passing through 240 m.")
+}
+
+test "a whole direction in a remark stops the trace at the remark's sentence" {
+  remark = each(
+    "It's dark. Turn left on Third and continue to Birch.",
+    "dark. continue to fifth. take care",
+    "then turn around",
+  )
+  text = "Continue to Third ({remark}). Turn around."
+  expect stop(text) == (2, "Put directions outside the parentheses. A remark isn't traced.")
+  expect page_of(started + text).contains("sentence 2 of 3:\n  Continue to Third ({remark}).\n")
+  expect totals(started + text) == [0, 29, 0]
+}
+
+test "a remark may begin as a direction does" {
+  remark = each("Turn around if the gate is shut", "Dark. Keep left of the fence.", "walk to me")
+  expect totals("{started}Continue to Third ({remark}).") == [2, 27, 0]
+}
+
+test "a remark doesn't hide a direction in a note or a heading" {
+  line = each("Note:", "Note: It's dark.", "Team West.")
+  ending = each(".", "", ". Take care.")
+  team = plan.teams_of(riverside(), "{line} Continue to Third (Dark. Look twice){ending}")[0]
+  expect explain.why_stopped(riverside(), team) is some(why) and why.contains("a line of their own")
+  expect stop("Note: Turn around (slowly) if the gate is shut (it often is).") is none
 }
