@@ -50,17 +50,50 @@ pub fn blank_out(text: Str, remarks: [Remark]) -> Text {
   blanked + text[blanked.size..]
 }
 
+// Whether a remark marks its stretch as passing through. "Watch for trucks passing through"
+// doesn't, and "people just passing through" may or may not.
+type Mark = absent | unclear | clear
+
+const between_clauses = ascii_set(",.;:!-")
+
+fn mark_in(remark: Str) -> Mark {
+  dashed = remark.replace("—", "-").replace("–", "-")
+  clauses = dashed.split_in(between_clauses).map(clause => words.key(clause))
+  if clauses.any(key => key is "just passing through " | "passing through ") { return :clear }
+  if clauses.any(
+    key => key.contains("just passing through") or key.starts_with("passing through")
+  ) {
+    return :unclear
+  }
+
+  :absent
+}
+
 // Returns the move of a sentence that has this remark, given its move without it.
 pub fn applied(town: City, remark: Str, bare: Move) -> Move {
-  // The harm: the volunteers follow a direction that the trace has passed over.
-  claim if grammar.find_direction(town, remark) is not none { result is :unreadable(_) }
-
   // Advice changes nothing.
-  claim if grammar.find_direction(town, remark) is none { result == bare }
+  claim if grammar.find_direction(town, remark) is none and mark_in(remark) is :absent {
+    result == bare
+  }
+
+  // The harms: the volunteers follow a direction that the trace has passed over, or they pass
+  // through a block that's shown as counted, or a remark sends the trace another way.
+  claim if grammar.find_direction(town, remark) is not none { result is :unreadable(_) }
+  claim if result is :walk(_, _, :counting) { mark_in(remark) is :absent }
+  claim result == bare
+    or result is :unreadable(_)
+    or (bare is :walk(course, goal, _) and result == :walk(course, goal, :passing))
 
   if grammar.find_direction(town, remark) is not none {
     return :unreadable("Put directions outside the parentheses. A remark isn't traced.")
   }
 
-  bare
+  :walk(course, goal, :counting) = bare else return bare
+  match mark_in(remark) {
+    :absent => bare
+    :clear => :walk(course, goal, :passing)
+    :unclear => :unreadable(
+      "Is it counted? Put \"just passing through\" before the remark, or reword the remark."
+    )
+  }
 }

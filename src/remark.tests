@@ -159,3 +159,23 @@ test "a remark doesn't hide a direction in a note or a heading" {
   expect explain.why_stopped(riverside(), team) is some(why) and why.contains("a line of their own")
   expect stop("Note: Turn around (slowly) if the gate is shut (it often is).") is none
 }
+
+test "a stretch counts nothing if a clause of its remark marks it as passing through" {
+  remark = each(
+    "just passing through, stay on the lit side",
+    "It's dark. Just passing through!",
+    "East counts it—passing through",
+  )
+  expect page_of("{started}Continue to Third ({remark}).")
+    .contains("Counting 0 m, passing through 240 m.")
+}
+
+test "a remark that may or may not be that mark stops a sentence that would count" {
+  remark = each("we're just passing through", "Dark. Passing through here.")
+  expect stop("Continue to Third ({remark}).") is some((2, why)) and why.contains("Is it counted?")
+  expect stop("Continue to Third, just passing through ({remark}).") is none
+}
+
+test "advice about others who pass through is only advice" {
+  expect totals("{started}Continue to Third (watch for trucks passing through).") == [2, 27, 0]
+}
