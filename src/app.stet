@@ -239,9 +239,15 @@ fn App.suggest(edit self) {
   // In front of a word, or inside one, a suggestion would run into the letters after it.
   is_at_word =
     @editor.after_cursor.decode_char(0) is some((char, _)) and not words.is_separator(char)
+  is_in_remark = @current_team() is some(team)
+    and team.sentences.any(sentence => sentence.has_remark_at(@caret()))
   before = @editor.before_cursor[(@current_team()?.start else 0)..]
   @suggestions = Frozen.of(
-    if is_at_word { List<Suggestion>() } else { complete.suggestions(@town.value, before) }
+    if is_at_word or is_in_remark {
+      List<Suggestion>()
+    } else {
+      complete.suggestions(@town.value, before)
+    }
   )
   @chosen = 0
 }

@@ -4,6 +4,7 @@ import ./geometry { Compass }
 import ./grammar { Draft }
 import ./meaning
 import ./plan
+import ./remark
 import ./walk
 import ./walker { Course, Goal, Move, Pose }
 import ./words { Word }
@@ -53,7 +54,7 @@ pub fn suggestions(town: City, before: Str) -> List<Suggestion> {
 
 // The sentence is the end of the line, which is the end of `before`.
 fn ways_to_go_on(town: City, before: Str, line: Str, sentence: Str) -> List<Suggestion> {
-  pose = final_pose(town, before[..before.size - sentence.size]) else return []
+  pose = pose_at(town, before, before.size - sentence.size) else return []
   typed_words = words.split(sentence)
 
   var found = List<Suggestion>()
@@ -115,18 +116,28 @@ fn suggestion_of(town: City, pose: Pose, choice: Choice, typed: Typed) -> Sugges
 // Returns where the sentence that's being typed starts, which is the line's end after a full stop.
 // A period such as that of "Oak St." may or may not be one. Then there are two, the likelier first.
 fn unfinished_starts(town: City, line: Str) -> List<Size> {
-  spans = grammar.split_sentences(town, line)
+  remarks = remark.find_all(town, line)
+  bare = remark.blank_out(line, remarks)
+  spans = grammar.split_sentences(town, bare)
   (start, _) = spans.last() else return [line.size]
-  all = words.split(line)
+
+  // Only a period after a remark ends its sentence, and not one before it or in it.
+  if remarks.last() is some(remarked)
+      and not line[remarked.end..].has('.')
+      and start < remarked.start {
+    return [start]
+  }
+
+  all = words.split(bare)
   last = all[all.size - 1]
-  gap = line[last.end..].trim_end()
+  gap = bare[last.end..].trim_end()
   if not gap.contains(".") or gap.ends_with(",") or gap.ends_with("(") {
     // The W of "Oak St. W" may begin "Walk" or "West".
     is_in_doubt = last.start == start and spans.size > 1 and town.is_abbreviation(all[all.size - 2])
     return if is_in_doubt { [start, spans[spans.size - 2].0] } else { [start] }
   }
 
-  match grammar.parse(town, line[start..]) {
+  match grammar.parse(town, bare[start..]) {
     :unreadable(_) if town.is_abbreviation(last) or not town.words_after([last]).is_empty() => [
       start,
     ]
@@ -137,12 +148,14 @@ fn unfinished_starts(town: City, line: Str) -> List<Size> {
   }
 }
 
-// Returns where the last team's walker is after this text, or none if the trace has stopped.
-fn final_pose(town: City, text: Str) -> Pose? {
+// Returns where the last team's walker is after the sentences that start before this offset, or
+// none if the trace has stopped. The text can't be cut there, as a line's end can make a remark.
+fn pose_at(town: City, text: Str, offset: Size) -> Pose? {
   teams = plan.teams_of(town, text)
   team = teams.last() else return Pose.nowhere
-  if team.walk.refusal is not none { return none }
-  walk.pose_after(team.walk.legs, team.walk.legs.size)
+  count = team.sentences.count(sentence => sentence.start < offset)
+  if count > team.walk.legs.size { return none }
+  walk.pose_after(team.walk.legs, count)
 }
 
 spec fn names(town: City, draft: Draft, street: StreetId, choice: Choice) -> Bool {

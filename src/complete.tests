@@ -46,7 +46,7 @@ test "an accepted suggestion is spaced and punctuated" {
   expect after_tab(oddville(), "Start at Main and st. é") == "Start at Main and St. Éloi St."
 }
 
-fn is_walkable(town: City, text: Str) -> Bool { final_pose(town, text) is not none }
+fn is_walkable(town: City, text: Str) -> Bool { pose_at(town, text, text.size) is not none }
 
 const towns = [riverside(), oddville()]
 
@@ -109,4 +109,24 @@ test "keeping left or right is offered only at a fork, and only on the street th
   expect labels(town, after_tab(town, "{at_the_fork} Keep l")) == ["Park"]
   expect not labels(town, "Start at Park and First facing east. ")
     .any(label => label.starts_with("Keep"))
+}
+
+test "the sentence after a remark is completed as it would be without the remark" {
+  next = each(".", ". ", ". Tu", ". Turn right on ", "\n", ". Turn around (slowly). Continue to ")
+  found = suggestions(riverside(), "{north_on_first}Continue to Cedar (Dark. Pair up.){next}")
+  expect found.size > 0
+  expect found == suggestions(riverside(), "{north_on_first}Continue to Cedar{next}")
+}
+
+test "nothing is completed after a remark until its sentence has ended" {
+  sentence = each("Continue to Vee", "Continue to St. Éloi St.", "Turn around")
+  ending = each("(dark)", "(dark.) ", "(dark.) Tu", "(dark.) Turn around to ")
+  expect labels(oddville(), "Start at Main and Lollipop facing east. {sentence} {ending}")
+    .is_empty()
+}
+
+test "a name is completed past its own parentheses" {
+  town = fixtures.town_of("street Oak (N.) Side: 0,0 9,0\nstreet Elm (Old): 0,0 0,9")
+  expect after_tab(town, "Start at Oak (N.)") == "Start at Oak (N.) Side "
+  expect after_tab(town, "Start at Elm (Old)") == "Start at Elm (Old) and "
 }

@@ -15,6 +15,12 @@ pub fn Sentence.bare_move(self, town: City) -> Move {
   grammar.parse(town, remark.blank_out(@text, @remarks))
 }
 
+// Returns whether this offset in the whole text is between the parentheses of the sentence's
+// remark.
+pub fn Sentence.has_remark_at(self, offset: Size) -> Bool {
+  @remarks.any(each => each.start <= offset - @start <= each.end)
+}
+
 pub data Team { name: Text, text: Text, start: Size, sentences: List<Sentence>, walk: Walk }
 
 pub fn Team.title(self) -> Text {

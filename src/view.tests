@@ -45,6 +45,28 @@ test "nothing is suggested inside a word" {
   expect desk.press("Turn left on Alder\x1b[D").contains("No suggestions")
 }
 
+test "inside a remark nothing is suggested, and the walk is drawn through its sentence" {
+  before =
+    "Team West\nStart at Alder and First facing east (meet by the library).\nContinue to Third ("
+  remark = each("look under the bridge", " just look. Turn , then. ")
+  text = "{before}{remark})."
+  var desk = Desk.new(text)
+  for offset in before.size..=before.size + remark.size {
+    desk.state.move_caret(offset)
+    screen = desk.press("\t")
+    expect screen.contains("No suggestions") and desk.state.text() == text
+    expect screen.contains("Team West is at Alder and Third, facing east.")
+  }
+}
+
+test "a remark is still known when the text above its team changes" {
+  var desk = Desk.new("Team East\nTeam West\nStart at Alder and First ( by the library).")
+  _ = desk.press(" at night")
+  desk.state.move_caret(desk.state.text().size - " by the library).".size)
+  expect desk.press("").contains("No suggestions")
+  expect desk.press("\x1b[D").contains("facing north")
+}
+
 test "the walker is wherever the caret is" {
   var desk = Desk.new("{started}Turn left on Alder.\nContinue to Second.\nContinue to Third.")
   expect desk.press("").contains("at Alder and Third")
