@@ -17,6 +17,7 @@ const name_lists: List<List<Text>> = [
   ["Oak", "Oak Just", "Oak and Continue", "Note: Then E\u{301}\x01街,", "Oak and"],
   ["Oak", "Elm", "Oak Passing Through", "Ash", "Elm, Just Passing Through"],
   ["Oak", "Elm", "Oak Passing Through", "Oak Just Passing Through", "The End Passing Through"],
+  ["Oak (North)", "Oak", "Oak St. (Turn Around)", "Oak St.", "(Elm)"],
 ]
 
 // A sentence in all of its wordings, the usual one first.

@@ -84,6 +84,19 @@ test "two bare headings become walks that count every block once" {
   expect desk.totals() == [29, 0, 0] and desk.state.caret() == desk.state.text().size
 }
 
+test "F4 goes on from sentences with remarks, and writes none" {
+  text = """
+    Team West
+    Start at Alder and First facing east (meet by the library).
+    Continue to Third (look under the bridge).
+    """
+  var desk = Desk.new(riverside(), text)
+  expect desk.press(f4).contains("Added 15 blocks, counting 1,620 m")
+  expect desk.state.text().strip_prefix("{text}\n") is some(added)
+    and not added.contains("Start at")
+    and not added.has('(')
+}
+
 test "a team's own stop or misspelled name prevents F4, and another team's doesn't" {
   var desk = Desk.new(riverside(), """
     Team West

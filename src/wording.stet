@@ -2,6 +2,7 @@
 import ./city { City, StreetId }
 import ./grammar { Aim, Draft }
 import ./plan
+import ./remark
 import ./walker { Course, Move }
 
 // Returns a line that means this move, or none if the streets' names spoil every wording of it.
@@ -10,6 +11,9 @@ pub fn line_for(town: City, move: Move) -> Text? {
   claim if result is some(line) {
     grammar.split_sentences(town, line) == [(0, line.size)] and grammar.parse(town, line) == move
   }
+
+  // No part of a name is taken for a remark.
+  claim if result is some(line) { remark.find_all(town, line).is_empty() }
 
   parts = try parts_of(town, move)
   first_readable(town, move, "", parts)
@@ -39,6 +43,7 @@ fn first_readable(town: City, move: Move, beginning: Str, parts: [Part]) -> Text
 
 fn reads_as(town: City, line: Str, move: Move) -> Bool {
   plan.kind_of(line) is :sentences
+    and remark.find_all(town, line).is_empty()
     and grammar.split_sentences(town, line) == [(0, line.size)]
     and grammar.parse(town, line) == move
 }

@@ -49,3 +49,9 @@ test "a name loses its periods only if they would end the sentence" {
   expect line_for(town, :walk(:onward_on(street(town, "Canal St. Walk")), :end, :counting))
     == "Continue on Canal St. Walk and continue to the end."
 }
+
+test "a name keeps its parentheses, beside one that has only the words before them" {
+  town = town_with(["Oak", "Oak (North)", "Oak (S.)", "Oak (Old). Side"])
+  line = "Continue to Oak {each("(North)", "(S.)", "(Old). Side")}."
+  expect line_for(town, plan.teams_of(town, line)[0].sentences[0].move) == line
+}
