@@ -97,6 +97,30 @@ const remarks: List<Text> = [
   "Then rest",
 ]
 
+test "a remark changes no sentence's meaning, whatever periods the names have" (seed: Int) {
+  var rng = random.new(seed), plain = "", line = ""
+  town = random_town(edit rng, names.map(name => "{name} Walk"))
+  for _ in 0..6 {
+    sentence: Text = if rng.chance(0.2) {
+      "Walk to the end"
+    } else {
+      random_sentence(edit rng, town).0
+    }
+
+    // A period that the map lacks would be a full stop.
+    last = words.split(sentence).last() else panic("a sentence has words")
+    ended: Text = if town.is_abbreviation(last) { sentence } else { sentence.trim_suffix(".") }
+    remark = "({remarks[rng.below(remarks.size)]}. {remarks[rng.below(remarks.size)]})"
+    plain += "{ended}. "
+    line += "{ended} {remark}. "
+  }
+
+  sentences = plan.teams_of(town, line)[0].sentences
+  expect sentences.map(each => each.move)
+    == plan.teams_of(town, plain)[0].sentences.map(each => each.move)
+  expect sentences.map(each => each.text).join(" ") == line.trim_end()
+}
+
 // Returns some sentences, and those of them that come before the first direction if there is one.
 fn remarks_and_directions(edit rng: Rng, town: City) -> (Text, Text?) {
   var text = "", before: Text? = none

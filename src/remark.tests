@@ -179,3 +179,20 @@ test "a remark that may or may not be that mark stops a sentence that would coun
 test "advice about others who pass through is only advice" {
   expect totals("{started}Continue to Third (watch for trucks passing through).") == [2, 27, 0]
 }
+
+const scraps: List<Text> = [
+  "(", ")", ".", " ", ", ", "é", " (dark)", "). ", "Continue to ", "Turn around", "Oak", "Elm Ave.",
+  " (North)", "passing through", "Then ",
+]
+
+test "however parentheses are strewn, every word is in just one sentence" (picks: [u8; 24]) {
+  line = picks.map(pick => scraps[pick % scraps.size]).join("")
+  teams = plan.teams_of(town_of(bracketed), line)
+  sentences = teams.flat_map(team => team.sentences)
+  expect sentences.map(sentence => words.key(sentence.text)).join("") == words.key(line)
+  for sentence in sentences {
+    for each in sentence.remarks {
+      expect sentence.text[each.start - 1] == '(' and sentence.text[each.end] == ')'
+    }
+  }
+}

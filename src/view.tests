@@ -172,6 +172,8 @@ const some_keys = [
   ".",
   ",",
   "(",
+  ")",
+  " (é. x)",
   "é",
   "\u{301}",
   "街",

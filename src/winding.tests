@@ -189,20 +189,45 @@ fn Night.expect_team_page(self, ramble: Ramble, page: Str) {
   }
 }
 
-test "the printout matches a rambler on winding streets" (seed: Int) {
-  night = Night.random(seed)
-  town = night.town()
-  pages = report.pages(town, plan.teams_of(town, night.text()))
-  for index, ramble in night.rambles { night.expect_team_page(ramble, pages[index]) }
+fn Night.expect_printout(self) {
+  town = @town()
+  pages = report.pages(town, plan.teams_of(town, @text()))
+  for index, ramble in @rambles { @expect_team_page(ramble, pages[index]) }
 
   lists = pages[3].split_text("\nBlocks ").list()[1..]
   for index, (title, times) in [("missed: ", 0), ("counted twice: ", 2), ("counted once: ", 1)] {
-    night.expect_list(
-      lists[index].trim_prefix(title),
-      night.counted(times),
-      stretch => night.detail(stretch),
-    )
+    @expect_list(lists[index].trim_prefix(title), @counted(times), stretch => @detail(stretch))
   }
+}
+
+test "the printout matches a rambler on winding streets" (seed: Int) {
+  Night.random(seed).expect_printout()
+}
+
+const advice: List<Text> = [
+  "look under the bridge",
+  "It's dark.",
+  "Keep left of the fence,",
+  "café, 街;",
+  "Note: dogs!",
+  "1.5 km",
+]
+
+fn with_remark(edit rng: Rng, sentence: Str) -> Text {
+  var pieces = List<Text>()
+  for _ in 0..rng.between(1, 8) { pieces.push(advice[rng.below(advice.size)]) }
+  "{sentence.trim_suffix(".")} ({pieces.join(" ")}){if rng.chance(0.5) { "." } else { "" }}"
+}
+
+// The rambler has walked before the remarks are added, so they can't change what it expects.
+test "remarks are printed whole, and change nothing else in the printout" (seed: Int) {
+  var night = Night.random(seed), rng = random.new(seed)
+  for edit ramble in night.rambles {
+    for edit sentence in ramble.obeyed { sentence.text = with_remark(edit rng, sentence.text) }
+    for edit text in ramble.unread { text = with_remark(edit rng, text) }
+  }
+
+  night.expect_printout()
 }
 
 test "a block is given with its points just when its street and ends fit another too" (seed: Int) {
