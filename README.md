@@ -28,8 +28,12 @@ A sentence ends with a period or a new line. A team's area is the one that has i
     Continue to the end.
     Turn around and continue to Fifth, just passing through.
     Head north on Fifth to Birch.
-    Keep left on Park to Ninth.
-    Note: Look under the bridge.
+    Keep left on Park to Ninth (look under the bridge).
+    Note: Call the coordinator when you finish.
+
+A sentence may end with one remark in parentheses, just before its closing period or the end of its line. It's printed with the sentence, which is traced, measured and counted as it would be without it. A remark stays on one line and has no parentheses inside it, but may have commas and periods. The editor suggests nothing inside one.
+
+Parentheses aren't a remark if the sentence reads on through them, as in "Continue to Third (passing through)" or "Continue to Main (North)" on a map with that street. A stretch that a remark marks, as in "(just passing through, stay on the lit side)", counts nothing. A whole direction in a remark stops the trace, as one in a note does.
 
 "Keep left on Park" and "Keep right on Park" are for a fork, such as that of a divided road. Park has to have two or more branches straight ahead, and the walker takes the one that's furthest to their own left or right, however small the angle. Like a turn, they may stand alone.
 
@@ -61,14 +65,15 @@ Proved, for every call that returns:
 - **Setting off.** "Start at" picks the one corner that's on both streets. "Turn left", "Turn right", "Turn around", "Continue", "Continue on", "Keep left", "Keep right" and "Head" each take the way that src/meaning.stet defines, and are refused only if there's none. "Head" takes the street's nearest branch within 45 degrees. Its 6-degree margin over the next is only tested. "Keep left" takes the one of two or more branches ahead that's further left than all the others. That a map file's branches never tie, so that there always is one, is only tested.
 - **Stopping.** A walk keeps to its street, has no block twice, and stops at the first corner that has the named street, the end or the fork. It's refused only if the street doesn't lead there. Apart from a "Start at", a walker never jumps.
 - **The trace.** It follows a team's sentences in order, and ends at the first that can't be followed. A sentence isn't followed if two of the readings that were found for it differ. Finding the sentences and their readings, including the words that mark passing through, is only tested. So are noticing a direction in a note or a heading, and the message that explains a stop.
+- **Remarks.** Given what a sentence means without its remark, the remark leaves that as it is unless a direction or the words that mark passing through were noticed in it. Such a direction stops the trace, a stretch with such words isn't counted, and no remark changes the way that's walked. Finding a remark, reading the sentence without it, noticing those two things and printing the remark whole are only tested.
 - **The tally.** A block is missed, once or twice just when all teams together count it no times, one time or more. Passing through adds nothing, and a block that nobody counts is always missed.
 - **Completion.** Given where the walker is and what the sentence says so far, a street is offered just when the sentence can be walked with it and its name fits the letters typed. Finding those two from the text, matching the letters and inserting the name are only tested.
 - **The pages.** A sentence that walks is printed with the sum of its blocks' lengths, and so are a team's two totals. A team's page ends with just the missed blocks of its area. The last page has each block in the one list that its tally names, under the right count. A block's own length and name, which blocks are in an area, who is said to count a block, the rest of the wording and joining the pages into the printout are only tested.
 - **The screen.** After any key, the text of the three totals and the list of missed blocks come from the tally of the editor's sentences, and the walk to be drawn is a beginning of the trace. That those sentences keep up with the text, that the walk reaches the caret, the distances in the margin and all drawing are only tested.
 - **Saving.** After each save the editor either has a warning to show or has recorded the current text as saved, and it records a change only after a write has succeeded. A save succeeds only once it has written the file or found it as it was left. What's written, and when, is only tested.
 
-F4's choice of route isn't proved. Its result is checked on every call, and it's proved that no call returns without passing. Each line is kept only if it reads back as the one sentence that was meant. Then the new text is traced: the team's trace mustn't stop, and a block may change only from missed to counted once, and only if it was to be counted. If that check ever failed, the key would panic and the editor would go back to how it was. It's also proved that F4 leaves the text alone for no team, a stopped team or one that lacks an area on a map that has some. The rest is only tested: that it only adds lines, where they go, that it counts all that it can, when it starts again, the walk's length, its speed and the summary.
+F4's choice of route isn't proved. Its result is checked on every call, and it's proved that no call returns without passing. Each line is kept only if it reads back as the one sentence that was meant, with no remark. Then the new text is traced: the team's trace mustn't stop, and a block may change only from missed to counted once, and only if it was to be counted. If that check ever failed, the key would panic and the editor would go back to how it was. It's also proved that F4 leaves the text alone for no team, a stopped team or one that lacks an area on a map that has some. The rest is only tested: that it only adds lines, where they go, that it counts all that it can, when it starts again, the walk's length, its speed and the summary.
 
-The tests compare the program with two separate models of a walker. One is on a grid, at several angles. The other is on random maps with bends, forks, divided roads, loops, dead ends, changes of name and areas, and checks the printed directions and lists, the completions in mid-walk and the screen's numbers. Names are tested with random periods, on the map and in the text, and notes and headings with random mixes of directions and remarks. Areas are tested with blocks and borders that are drawn with random extra points. F4 is tested on random maps with awkward names, against a search that tries every sentence, and its distances against searches that try every walk. Saving is tested after a signal, on a full or failing disk, with two editors on one file and with the file removed or replaced.
+The tests compare the program with two separate models of a walker. One is on a grid, at several angles. The other is on random maps with bends, forks, divided roads, loops, dead ends, changes of name and areas, and checks the printed directions and lists, the completions in mid-walk and the screen's numbers. Names are tested with random periods, on the map and in the text, and notes and headings with random mixes of directions and advice. Remarks are added to the second model's walks and to sentences with those names, and have to be printed whole and change nothing else. Areas are tested with blocks and borders that are drawn with random extra points. F4 is tested on random maps with awkward names, against a search that tries every sentence, and its distances against searches that try every walk. Saving is tested after a signal, on a full or failing disk, with two editors on one file and with the file removed or replaced.
 
 Checked only at run time: that an index is in range and that a sum doesn't overflow. Nothing proves that the program never panics.

@@ -11,8 +11,9 @@ pub const text = """
     Keep left on Park to Ninth.        or "Keep right on Park", at a fork
     Head southwest on Cedar to First.  for a hairpin, or one of two branches
     Turn around and continue to Fifth, just passing through.
-    Note: Look under the bridge.       a line that's printed and not traced
-  A direction in a note or a heading stops the trace. Give it its own line.
+    Continue to Third (look under the bridge).   a remark, only printed
+    Note: Wrap up warm.                a line that's printed and not traced
+  A direction in a remark, a note or a heading stops the trace.
 
   Keys
     Tab                take the highlighted suggestion

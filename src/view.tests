@@ -125,6 +125,11 @@ test "the help page shows how to keep left or right, on a screen of 80 by 24" {
     )
 }
 
+test "the help page shows a remark, on a screen of 80 by 24" {
+  var desk = Desk.new(started, (80, 24))
+  expect desk.press("\x1bOP").contains("Continue to Third (look under the bridge).   a remark")
+}
+
 test "the totals follow each key" {
   var desk = Desk.new(started)
   expect desk.press("Turn left on Alder to Third").contains("2 once  ┄┄ 27 missed  ══ 0 twice")
