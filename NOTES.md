@@ -1,9 +1,7 @@
 # Notes
 
 ## Open questions about the spec
-- **Are closing parentheses a remark if the sentence reads on through them?** Taken as no, so "Continue to Third (passing through)", "Continue to Main (North)", "Start at Alder and First (facing east)" and "Turn left on Third (to Birch)" mean what they always have. Rules 2 and 11 need the first two. The others are kept so that saved directions don't change their meaning.
 - **What if a remark says "just passing through" among other words?** Rule 2 is taken to outrank the remark. If that or "passing through" is a clause of its own, as in "(just passing through, stay on the lit side)", the stretch is passed through. If it's unclear, as in "(we're just passing through)" or "(passing through here)", a sentence that would count stops the trace. "(watch for trucks passing through)" is advice.
-- **May a remark hold a whole direction?** Taken as no. Rule 8 forbids one after a period, as in "(It's dark. Turn around.)". One that begins the remark, as in "(then turn around)", is taken like one that begins a note. Both stop the trace at the remark's sentence.
 
 ## Rules that must always hold
 1. Every block is reported as exactly one of counted once, missed or counted twice, across all teams. A block that nobody counts is never shown as covered.
@@ -41,6 +39,8 @@
 - Names match whatever their case, and whatever periods, commas, colons, semicolons or parentheses they have. They can't be shortened.
 - A period doesn't end a sentence if the next word carries it on, as in "Main St. and First" or "Continue to Fifth. Just passing through".
 - In a note or a heading, a direction also ends at a period before a capital, or at any period if it began in lower case. So "Note: Continue to Elm Ave. Just be careful" stops the trace, and "Note: Continue to Elm Ave. if it's open" doesn't, on a map that has "Elm Ave.".
+- Closing parentheses aren't a remark if the sentence reads on through them, as in "Continue to Third (passing through)", "Continue to Main (North)", "Start at Alder and First (facing east)" and "Turn left on Third (to Birch)".
+- A remark may not hold a whole direction. One that begins it, as in "(then turn around)", or follows a period, as in "(It's dark. Turn around.)", stops the trace at the remark's sentence.
 - Parentheses after a period aren't a remark, as in "Continue to Third. (It's dark)", unless the map has that period in a name, as in "Continue to Elm Ave. (it's dark)". Even then, a whole direction in them is a sentence of its own.
 - The next word may carry a sentence on past a remark's closing period, as it would without the remark: "Continue to Fifth (it's dark). Just passing through".
 - Parentheses with no word in them aren't a remark, and nor are those that aren't closed yet, so the editor may suggest something there.
@@ -48,13 +48,14 @@
 - A note is one sentence in the numbering, and so is the rest of a heading from its first direction.
 - A map is refused if a street is joined to no other, two stretches leave a point in exactly one direction, an area has no blocks, or a street is called "The End" or "The Fork". A line that begins with # is a comment.
 - Changes are saved every two seconds and at exit. From the first change or Ctrl-S on, a file that's removed is written again, and one that another program has changed gets a warning and isn't overwritten until Ctrl-O. Text that can't be saved at exit is printed, and the exit code is 1. It goes to no second file.
+- A file with CR LF line ends can be opened. Once its text is changed, by typing or by F4, every line is saved with LF.
 - Ctrl-Z never suspends the program. On the help page and the report it does nothing.
 - The printout replaces an earlier one, but never the map or the directions.
 - F4 spells a name as the map does. It leaves out the name's periods only if no wording of that sentence can be read with them, as with ".38 Road".
 - F4 passes through a block before it counts it only if the walker has no other way on. That takes names such as "Oak" and "Oak Passing Through", since no sentence that counts can end at the second.
 - F4 writes no remarks.
 - F4 takes a half-typed sentence as a stop, and an unnamed team as one with no area.
-- For F4, a line that has only white space is blank. The new lines end with CR LF if the line that they follow does.
+- For F4, a line that has only white space is blank.
 - If F4 writes a team's first "Start at" and then needs another, it reports the second as an added start.
 - Where a fork can be left but not entered, F4 counts what's behind it before it leaves. It doesn't promise the fewest starts.
 - A message that lasts until the next key doesn't hide the editor's warning that the text isn't saved.
