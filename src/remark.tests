@@ -176,8 +176,48 @@ test "a remark that may or may not be that mark stops a sentence that would coun
   expect stop("Continue to Third, just passing through ({remark}).") is none
 }
 
-test "advice about others who pass through is only advice" {
-  expect totals("{started}Continue to Third (watch for trucks passing through).") == [2, 27, 0]
+test "any other mention of passing through stops the trace" {
+  remark = each(
+    "Already counted? Passing through",
+    "only passing through",
+    "just passing-through",
+    "\"passing through\"",
+    "dark/passing through",
+    "watch for trucks, buses, etc. passing through",
+    "watch for trucks passing through",
+    "count everyone: sleeping, sitting, passing through",
+  )
+  text = "Continue to Third ({remark})."
+  expect stop(text) is some((2, why)) and why.contains("Is it counted?")
+  expect totals(started + text) == [0, 29, 0]
+}
+
+test "a remark that begins with the mark, or follows it, counts nothing" {
+  ending = each(
+    " (passing through)",
+    " (just passing through, stay on the lit side)",
+    " (Passing through. Stay together)",
+    ", just passing through (watch for trucks passing through)",
+  )
+  text = "Continue to Third{ending}."
+  expect stop(text) is none
+  expect page_of(started + text).contains("Counting 0 m, passing through 240 m.")
+}
+
+test "one of the mark's words is only advice" {
+  expect page_of("{started}Continue to Third (watch for passing trucks).")
+    .contains("Counting 240 m")
+}
+
+test "the mark stops a sentence that walks nothing" {
+  (text, number) = each(
+    ("facing east.\nTurn left on First (just passing through).", 2),
+    ("facing east (just passing through).\nTurn left on First.", 1),
+  )
+  whole = "Team West\nStart at Alder and First {text}\nContinue to Cedar."
+  expect page_of(whole).contains("They stop at sentence {number} of 3")
+  expect page_of(whole).contains("belongs on a sentence that walks somewhere")
+  expect totals(whole) == [0, 29, 0]
 }
 
 const scraps: List<Text> = [
