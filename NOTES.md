@@ -1,7 +1,7 @@
 # Notes
 
 ## Open questions about the spec
-- **What if a remark says "just passing through" among other words?** Rule 2 is taken to outrank the remark. If that or "passing through" is a clause of its own, as in "(just passing through, stay on the lit side)", the stretch is passed through. If it's unclear, as in "(we're just passing through)" or "(passing through here)", a sentence that would count stops the trace. "(watch for trucks passing through)" is advice.
+- **Does a second mention of passing through undo a remark's mark?** Taken as no, since the page and the count agree. So "(just passing through, watch for trucks passing through)" counts nothing, and doesn't stop the trace.
 
 ## Rules that must always hold
 1. Every block is reported as exactly one of counted once, missed or counted twice, across all teams. A block that nobody counts is never shown as covered.
@@ -17,7 +17,8 @@
 11. No sentence that F4 writes stops the trace, whatever the streets are called.
 12. F4 only adds lines. All that was typed stays, in order, and means what it did.
 13. A remark is printed whole, with the sentence that it follows.
-14. Adding advice such as "(look under the bridge)" to a sentence changes no distance and no block's standing.
+14. Adding advice such as "(look under the bridge)" to a sentence changes no distance and no block's standing. A remark that mentions passing through isn't advice.
+15. A stretch whose remark mentions passing through is never shown as counted.
 
 ## Other rules
 - A block is one stretch of a street between two neighboring corners. One pass counts both sidewalks.

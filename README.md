@@ -33,7 +33,11 @@ A sentence ends with a period or a new line. A team's area is the one that has i
 
 A sentence may end with one remark in parentheses, just before its closing period or the end of its line. It's printed with the sentence, which is traced, measured and counted as it would be without it. A remark stays on one line and has no parentheses inside it, but may have commas and periods. The editor suggests nothing inside one.
 
-Parentheses aren't a remark if the sentence reads on through them, as in "Continue to Third (passing through)" or "Continue to Main (North)" on a map with that street. A stretch that a remark marks, as in "(just passing through, stay on the lit side)", counts nothing. A whole direction in a remark stops the trace, as one in a note does.
+Parentheses aren't a remark if the sentence reads on through them, as in "Continue to Third (passing through)" or "Continue to Main (North)" on a map with that street. A whole direction in a remark stops the trace, as one in a note does.
+
+A remark mentions passing through if it has those two words in that order, in any case, with only spaces or punctuation between them. It marks its stretch, which then counts nothing, only if it begins with a plain "passing through" or "just passing through", and then ends or has a comma, period, colon, semicolon, "!" or dash: "(just passing through, stay on the lit side)". Any other mention stops the trace, even "(watch for trucks passing through)", unless the sentence is marked outside its remark. On a sentence that walks nothing, every mention stops it.
+
+**Other wordings, misspellings and notes mark nothing, and get no warning.** A stretch is still counted with "(don't count)" or "(just pasing through)", or with "Note: Just passing through." below it.
 
 "Keep left on Park" and "Keep right on Park" are for a fork, such as that of a divided road. Park has to have two or more branches straight ahead, and the walker takes the one that's furthest to their own left or right, however small the angle. Like a turn, they may stand alone.
 
@@ -67,7 +71,7 @@ From there on, these are proved:
 - **Setting off.** "Start at" picks the one corner that's on both streets. "Turn", "Continue", "Keep" and "Head" each take the way that they name, and are refused only if no single way fits (src/meaning.stet has the exact rules). Two things are only tested: that "Head" needs its branch to be 6 degrees nearer than the next, and that a fork's branches never tie for "Keep".
 - **Stopping.** A sentence's walk keeps to its street, has no block twice, and stops at the first corner that has the named street, the end or the fork. It's refused only if the street doesn't lead there. Apart from a "Start at", a walker never jumps.
 - **The trace.** It follows a team's sentences in order, and ends at the first that can't be followed. It never follows one that's found to have two meanings. The message that explains a stop is only tested.
-- **Remarks.** A remark never sends the walker another way. If a direction is noticed in it, the trace stops. If the words that mark passing through are noticed in it, its own sentence counts nothing. Otherwise it changes nothing. That each remark is applied to its sentence, and printed whole, is only tested.
+- **Remarks.** A remark never sends the walker another way. If a direction is noticed in it, the trace stops. If a mention of passing through is noticed in it, its sentence either passes through a stretch or stops the trace, and it's the remark that marks the stretch only if it's found to begin with the mark. Otherwise it changes nothing. That each remark is applied to its sentence, and printed whole, is only tested.
 - **The tally.** A block is shown as missed if no team counts it, as once if it's counted one time in all, and otherwise as twice. Passing through adds nothing.
 - **Completion.** Given where the walker is and what the sentence says so far, only streets that can be reached are offered, and each of those is offered if it fits the letters typed. Working those out from the caret, matching the letters, offering nothing in a remark and inserting the name are only tested.
 - **The pages.** The distance beside a sentence is the sum of its blocks' lengths, and so are a team's two totals. A team that has an area gets a list of just that area's missed blocks. The last page has each block in the right one of its three lists. The rest is only tested, including each sentence's words, the warning that a page is incomplete, who is said to count a block, and joining the pages into the printout.

@@ -1,5 +1,6 @@
 // Finds the remarks in parentheses that end a line's sentences. They're for the volunteers, so the
 // grammar is given the line with their words blanked out.
+import unicode
 import ./city { City }
 import ./grammar
 import ./walker { Move }
@@ -50,50 +51,50 @@ pub fn blank_out(text: Str, remarks: [Remark]) -> Text {
   blanked + text[blanked.size..]
 }
 
-// Whether a remark marks its stretch as passing through. "Watch for trucks passing through"
-// doesn't, and "people just passing through" may or may not.
-type Mark = absent | unclear | clear
+fn mentions_passing_through(remark: Str) -> Bool {
+  bare = unicode.split_where(remark, words.is_space_or_punctuation).join(" ")
+  " {words.key(bare)}".contains(" passing through ")
+}
 
-const between_clauses = ascii_set(",.;:!-")
+fn begins_with_the_mark(remark: Str) -> Bool {
+  (clause, _) = unicode.split_prefix_where(remark, char => not ends_a_clause(char))
+  unicode.name_key(unicode.words(clause).join(" ")) is "passing through" | "just passing through"
+}
 
-fn mark_in(remark: Str) -> Mark {
-  dashed = remark.replace("—", "-").replace("–", "-")
-  clauses = dashed.split_in(between_clauses).map(clause => words.key(clause))
-  if clauses.any(key => key is "just passing through " | "passing through ") { return :clear }
-  if clauses.any(
-    key => key.contains("just passing through") or key.starts_with("passing through")
-  ) {
-    return :unclear
-  }
-
-  :absent
+fn ends_a_clause(char: Char) -> Bool {
+  char is ',' | '.' | ':' | ';' | '!' or unicode.category(char) is :dash_punctuation
 }
 
 // Returns the move of a sentence that has this remark, given its move without it.
 pub fn applied(town: City, remark: Str, bare: Move) -> Move {
   // Advice changes nothing.
-  claim if grammar.find_direction(town, remark) is none and mark_in(remark) is :absent {
+  claim if grammar.find_direction(town, remark) is none and not mentions_passing_through(remark) {
     result == bare
   }
 
   // The harms: the volunteers follow a direction that the trace has passed over, or they pass
   // through a block that's shown as counted, or a remark sends the trace another way.
   claim if grammar.find_direction(town, remark) is not none { result is :unreadable(_) }
-  claim if result is :walk(_, _, :counting) { mark_in(remark) is :absent }
+  claim if mentions_passing_through(remark) { result is :walk(_, _, :passing) | :unreadable(_) }
   claim result == bare
     or result is :unreadable(_)
-    or (bare is :walk(course, goal, _) and result == :walk(course, goal, :passing))
+    or (begins_with_the_mark(remark)
+      and bare is :walk(course, goal, _)
+      and result == :walk(course, goal, :passing))
 
   if grammar.find_direction(town, remark) is not none {
     return :unreadable("Put directions outside the parentheses. A remark isn't traced.")
   }
 
-  :walk(course, goal, :counting) = bare else return bare
-  match mark_in(remark) {
-    :absent => bare
-    :clear => :walk(course, goal, :passing)
-    :unclear => :unreadable(
-      "Is it counted? Put \"just passing through\" before the remark, or reword the remark."
+  if not mentions_passing_through(remark) { return bare }
+  match bare {
+    :walk(_, _, :passing) | :unreadable(_) => bare
+    :walk(course, goal, :counting) if begins_with_the_mark(remark) => :walk(course, goal, :passing)
+    :walk(_, _, :counting) => :unreadable(
+      "Is it counted? If so, reword the remark without \"passing through\". If not, begin it with those words and a comma."
+    )
+    :start(..) | :face(_) | :note => :unreadable(
+      "The \"passing through\" mark belongs on a sentence that walks somewhere. Move it there, or reword the remark."
     )
   }
 }

@@ -160,18 +160,13 @@ test "a remark doesn't hide a direction in a note or a heading" {
   expect stop("Note: Turn around (slowly) if the gate is shut (it often is).") is none
 }
 
-test "a stretch counts nothing if a clause of its remark marks it as passing through" {
+test "a remark that may or may not be that mark stops a sentence that would count" {
   remark = each(
-    "just passing through, stay on the lit side",
+    "we're just passing through",
+    "Dark. Passing through here.",
     "It's dark. Just passing through!",
     "East counts it—passing through",
   )
-  expect page_of("{started}Continue to Third ({remark}).")
-    .contains("Counting 0 m, passing through 240 m.")
-}
-
-test "a remark that may or may not be that mark stops a sentence that would count" {
-  remark = each("we're just passing through", "Dark. Passing through here.")
   expect stop("Continue to Third ({remark}).") is some((2, why)) and why.contains("Is it counted?")
   expect stop("Continue to Third, just passing through ({remark}).") is none
 }
@@ -197,6 +192,7 @@ test "a remark that begins with the mark, or follows it, counts nothing" {
     " (passing through)",
     " (just passing through, stay on the lit side)",
     " (Passing through. Stay together)",
+    " (passing through, as are the trucks passing through)",
     ", just passing through (watch for trucks passing through)",
   )
   text = "Continue to Third{ending}."

@@ -8,6 +8,11 @@ pub fn is_separator(char: Char) -> Bool {
   char.is_space() or char is '.' | ',' | ';' | ':' | '(' | ')'
 }
 
+// This takes in symbols, and the characters that can't be seen, such as those that join emoji.
+pub fn is_space_or_punctuation(char: Char) -> Bool {
+  char.is_space() or unicode.is_punctuation_or_symbol(char) or unicode.is_default_ignorable(char)
+}
+
 pub fn split(text: Str) -> List<Word> {
   var found = List<Word>(), start: Size = 0
   for (at, char) in unicode.char_indices(text) {
