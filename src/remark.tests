@@ -160,6 +160,30 @@ test "a remark doesn't hide a direction in a note or a heading" {
   expect stop("Note: Turn around (slowly) if the gate is shut (it often is).") is none
 }
 
+const then_north = "\nTurn left on First and continue to Birch."
+
+test "punctuation doesn't hide a direction in a note or a remark" {
+  line = each(
+    `Note: Greet people with "Good evening." Continue to Third.`,
+    `Note: Greet people with “Good evening.” Continue to Third.`,
+    `Note - Continue to Third.`,
+    `Note: "Continue to Third."`,
+    `Continue to Third (Say "Good evening." Turn around).`,
+    `Continue to Third (It's dark. Turn around!).`,
+  )
+  expect stop(line + then_north) is some((2, why)) and why.starts_with("Put directions")
+  expect totals(started + line + then_north) == [0, 29, 0]
+}
+
+test "a direction with other words is advice, however it's punctuated" {
+  line = each(
+    `Note: Greet people with "Good evening." Turn around if the gate is shut.`,
+    `Note: The sign says "Turn around".`,
+  )
+  expect stop(line + then_north) is none
+  expect page_of(started + line + then_north).contains("Counting 100 m")
+}
+
 test "a remark that may or may not be that mark stops a sentence that would count" {
   remark = each(
     "we're just passing through",
