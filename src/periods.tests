@@ -153,6 +153,59 @@ test "a note or a heading stops the trace just when it has a direction" (seed: I
   }
 }
 
+const marks = "\"'“”‘’«»-–—!?¡…*_/[]&>•,;:⚠\u{fe0f}     \u{a0}".char_list()
+
+fn punctuation(edit rng: Rng) -> Text {
+  var text = ""
+  for _ in 0..rng.below(4) { text.push_char(marks[rng.below(marks.size)]) }
+  text
+}
+
+// What's put around a direction mustn't be mixed up with these names' own punctuation.
+const punctuated_names: List<Text> = ["Westward Ho!", "St James'", "'Tis Row", "Route -", "\"É\""]
+
+// Returns a direction, which may have a remark, with punctuation around it and no closing period.
+fn punctuated_direction(edit rng: Rng, town: City) -> Text {
+  var direction = random_sentence(edit rng, town).0
+  if rng.chance(0.3) {
+    direction = "Continue to {punctuated_names[rng.below(punctuated_names.size)]}"
+  }
+
+  if rng.chance(0.2) { direction += "{punctuation(edit rng)} (look twice)" }
+  "{punctuation(edit rng)}{direction.trim_suffix(".")}{punctuation(edit rng)}"
+}
+
+// Returns whether a direction is noticed in this text, as a note, a heading and, if it can be one,
+// a remark.
+fn noticed(town: City, text: Str) -> List<Bool> {
+  var lines: List<Text> = ["Note {text}", "Team West.{text}"]
+  if not text.has('(') { lines.push("Turn around ({text}).") }
+  lines.map(line => {
+    plan.teams_of(town, line)[0].sentences.any(
+      sentence => sentence.move is :unreadable(reason) and reason.starts_with("Put directions")
+    )
+  })
+}
+
+test "no punctuation around a direction hides it, but any other word makes it advice" (seed: Int) {
+  var rng = random.new(seed)
+  town = random_town(edit rng, punctuated_names)
+  for _ in 0..10 {
+    var before = "", after = ""
+    if rng.chance(0.5) { before = "Say hello{punctuation(edit rng)}." }
+    if rng.chance(0.7) { after = ".{punctuation(edit rng)}" }
+    if rng.chance(0.5) {
+      after = ".{punctuation(edit rng)} {remarks[rng.below(remarks.size)]}"
+    }
+
+    direction = punctuated_direction(edit rng, town)
+    expect not noticed(town, before + direction + after).has(false)
+    for advice in ["Never {direction}", "{direction} slowly"] {
+      expect not noticed(town, before + advice.replace(".", "") + after).has(true)
+    }
+  }
+}
+
 fn labels(town: City, before: Str) -> List<Text> {
   complete.suggestions(town, before).map(each => "{each.label.replace(".", "")}")
 }
