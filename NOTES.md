@@ -19,6 +19,7 @@
 13. A remark is printed whole, with the sentence that it follows.
 14. Adding advice such as "(look under the bridge)" to a sentence changes no distance and no block's standing. A remark that mentions passing through isn't advice.
 15. A stretch whose remark mentions passing through is never shown as counted.
+16. Putting punctuation around a direction in a note, a heading or a remark never hides it.
 
 ## Other rules
 - A block is one stretch of a street between two neighboring corners. One pass counts both sidewalks.
@@ -40,6 +41,7 @@
 - Names match whatever their case, and whatever periods, commas, colons, semicolons or parentheses they have. They can't be shortened.
 - A period doesn't end a sentence if the next word carries it on, as in "Main St. and First" or "Continue to Fifth. Just passing through".
 - In a note or a heading, a direction also ends at a period before a capital, or at any period if it began in lower case. So "Note: Continue to Elm Ave. Just be careful" stops the trace, and "Note: Continue to Elm Ave. if it's open" doesn't, on a map that has "Elm Ave.".
+- Around a direction or a mention of passing through, symbols such as "*", ">" and emoji are taken as punctuation.
 - Closing parentheses aren't a remark if the sentence reads on through them, as in "Continue to Third (passing through)", "Continue to Main (North)", "Start at Alder and First (facing east)" and "Turn left on Third (to Birch)".
 - A remark may not hold a whole direction. One that begins it, as in "(then turn around)", or follows a period, as in "(It's dark. Turn around.)", stops the trace at the remark's sentence.
 - Parentheses after a period aren't a remark, as in "Continue to Third. (It's dark)", unless the map has that period in a name, as in "Continue to Elm Ave. (it's dark)". Even then, a whole direction in them is a sentence of its own.

@@ -43,7 +43,7 @@ A remark mentions passing through if it has those two words in that order, in an
 
 Some branches still can't be entered at their fork: the middle one of three that are close together, and a close pair that the walker can't be made to face, such as one that leaves to the side at a corner where no walk can start. Enter those from the other end, or rename one.
 
-Put directions on a line of their own. The trace stops at a note if any of its sentences reads as a whole direction on this map, whether or not it could be walked. It stops at a heading if a sentence after a period does, and the team's name then ends at that period. Advice in other words, such as "Turn around if the gate is shut", isn't noticed, and only a period begins a new sentence.
+Put directions on a line of their own. The trace stops at a note if any of its sentences reads as a whole direction on this map, whether or not it could be walked. It stops at a heading if a sentence after a period does, and the team's name then ends at that period. No punctuation before a direction's first word or after its last hides it, but quotation marks or dashes between its words do. A direction with other words added, such as "Turn around if the gate is shut", is advice and isn't noticed. Only a period begins a new sentence, so "It's dark! Turn around" is advice too.
 
 ## Finishing a walk
 F4 adds sentences below the team's last line, to count each block of its area that all the teams still miss. On a map with no areas, that's every missed block. They go on from where the team's directions end, and all else that they walk is marked as just passing through. There's a "Start at" only if the team has none, or once no sentences lead to the blocks that are left. A block that no sentence can count stays missed. The screen says what was added, and one Ctrl-Z takes it all back.

@@ -60,6 +60,8 @@ pub type City {
   pub readonly areas: List<Area> = [],
   pub readonly most_words_in_a_name: Size = 0,
   abbreviations: Set<Text> = Set(),
+  // the keys of those that end with punctuation, as "ho!" does
+  punctuated_words: Set<Text> = Set(),
   next_words: Map<Text, Set<Text>> = Map(),
   streets_by_key: Map<Text, StreetId> = Map(),
   corners_by_point: Map<Point, CornerId> = Map(),
@@ -145,6 +147,15 @@ pub fn City.find_area(self, name: Str) -> read Area? {
 // Returns whether some street's name has a period after this word.
 pub fn City.is_abbreviation(self, word: Word) -> Bool { @abbreviations.has(word.key) }
 
+// Returns the keys that a word can have once any punctuation after it is left out. There may be
+// several, since some of that may be a name's own, as in "Westward Ho!".
+pub fn City.keys_before_punctuation(self, word: Word) -> List<Text> {
+  bare: Text = words.without_closing_punctuation(word.key)
+  if bare == word.key { return [bare] }
+  [bare]
+    + @punctuated_words.keys().filter(key => key.size > bare.size and word.key.starts_with(key))
+}
+
 // Returns the keys of the words that can come next in a street's name that begins with these.
 pub fn City.words_after(self, beginning: [Word]) -> List<Text> {
   @next_words.get(words.joined(beginning))?.keys() else []
@@ -227,6 +238,7 @@ pub fn City.add_street(edit self, name: Str) -> StreetId {
   @most_words_in_a_name = max(@most_words_in_a_name, name_words.size)
   for index, word in name_words {
     if name[word.end..].starts_with(".") { @abbreviations.add(word.key) }
+    if words.without_closing_punctuation(word.key) != word.key { @punctuated_words.add(word.key) }
     if index > 0 {
       @next_words.get_or_insert(words.joined(name_words[..index]), Set()).add(word.key)
     }

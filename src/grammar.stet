@@ -176,10 +176,14 @@ pub fn parse(town: City, text: Str) -> Move {
     return :unreadable("It could mean two things, as these streets' names run together. Reword it.")
   }
 
-  furthest = found.max_by(reading => reading.word_count) else panic("the empty draft is a reading")
+  furthest = furthest_of(found)
   wanted = furthest.draft.expectation()
   stuck = sentence.get(furthest.word_count) else return :unreadable("It still needs {wanted}.")
   :unreadable("Expected {wanted}, not \"{text[stuck.start..stuck.end]}\".")
+}
+
+fn furthest_of(found: [Reading]) -> Reading {
+  found.max_by(reading => reading.word_count) else panic("the empty draft is a reading")
 }
 
 // Returns whether a period that's taken as part of a name could be a full stop instead.
@@ -278,31 +282,59 @@ pub fn closing_pair(town: City, text: Str, word: Word) -> (Size, Size)? {
   (start, start + inside.size)
 }
 
-// Returns the byte offset of the first sentence of free text that reads as a whole direction.
+// Returns the byte offset of the first sentence of free text that reads as a whole direction,
+// whatever punctuation is around it.
 pub fn find_direction(town: City, text: Str) -> Size? {
-  all = words.split(text)
-  for at, word in all {
-    if at > 0 and not has_period_before(text, all, at) { continue }
-    rest = all[at..]
-    for reading in readings(town, rest) {
-      if reading.draft.move() is not none and could_end(town, text, rest, reading.word_count) {
-        return word.start
-      }
-    }
+  var all = words.split(text), is_new_sentence = true
+  for at in 0..all.size {
+    if at > 0 and has_period_before(text, all, at) { is_new_sentence = true }
+    if not is_new_sentence { continue }
+    start = all[at].start
+    all[at] = words.without_opening_punctuation(text, all[at]) else continue
+    if begins_with_direction(town, text, all[at..]) { return start }
+    is_new_sentence = false
   }
 
   none
 }
 
-// Returns whether a reader could take the first `count` words as a sentence. The grammar carries on
-// past the period of "Continue to Third. Just be careful", but a reader goes by the capitals.
-fn could_end(town: City, text: Str, rest: [Word], count: Size) -> Bool {
-  next = rest.get(count) else return true
-  if closing_pair(town, text, rest[count - 1]) is not none { return true }
-  has_period_before(text, rest, count)
-    and (is_full_stop(town, rest[..count], next)
-      or is_lower(text, rest[0])
-      or not is_lower(text, next))
+// Of the phrases that can end a sentence, the longest is "just passing through".
+const most_words_in_an_ending = 3
+
+fn begins_with_direction(town: City, text: Str, rest: [Word]) -> Bool {
+  // Punctuation after a direction can only keep its last name or phrase from being read.
+  reach = furthest_of(readings(town, rest)).word_count
+    + max(town.most_words_in_a_name, most_words_in_an_ending)
+  for at, last in rest.first_items(reach) {
+    for key in town.keys_before_punctuation(last) {
+      sentence = rest[..at] + [Word { ..last, key }]
+      if could_end(town, text, sentence) and is_a_sentence(town, sentence) { return true }
+    }
+  }
+
+  false
+}
+
+// Returns whether a reader could take these words as a sentence. The grammar carries on past the
+// period of "Continue to Third. Just be careful", but a reader goes by the capitals.
+fn could_end(town: City, text: Str, sentence: [Word]) -> Bool {
+  after = text[sentence[sentence.size - 1].end..]
+  gap = words.opening_gap(after)
+  if gap == after { return true }
+  if gap.find_last('(') is some(open) and is_rest_of_remark(after[open + 1..]) { return true }
+
+  // A closing quotation mark goes with its period, so the next word is sought from the space on.
+  period = gap.find('.') else return false
+  beyond = after[period + (gap[period..].find(' ') else 0)..]
+  next = words.first(beyond) else panic("a word follows the gap")
+  is_lower(text, sentence[0]) or not is_lower(beyond, next) or is_full_stop(town, sentence, next)
+}
+
+// Returns whether the parentheses that open just before this text end their sentence.
+fn is_rest_of_remark(text: Str) -> Bool {
+  (_, rest) = unicode.split_prefix_where(text, char => char is not '(' | ')')
+  gap = words.opening_gap(rest)
+  rest.starts_with(")") and (gap == rest or gap.has('.'))
 }
 
 fn is_lower(text: Str, word: Word) -> Bool {

@@ -179,7 +179,7 @@ fn punctuated_direction(edit rng: Rng, town: City) -> Text {
 // a remark.
 fn noticed(town: City, text: Str) -> List<Bool> {
   var lines: List<Text> = ["Note {text}", "Team West.{text}"]
-  if not text.has('(') { lines.push("Turn around ({text}).") }
+  if not text.has('(') { lines.push("Continue to the end ({text}).") }
   lines.map(line => {
     plan.teams_of(town, line)[0].sentences.any(
       sentence => sentence.move is :unreadable(reason) and reason.starts_with("Put directions")

@@ -114,6 +114,9 @@ test "a note's direction is noticed even if it can't be walked, or could mean tw
     ("Dark. (Then turn around.) Take care.", true),
     ("Continue to Elm Ave. It's dark.", true),
     ("Continue to Elm Ave. if the gate is shut.", false),
+    (`"Continue to Elm Ave." if the gate is shut.`, false),
+    ("Continue to Elm Ave. - it's dark.", true),
+    ("(Turn around (slowly))!", true),
     ("Turn left on Road. and look under the bridge.", false),
     ("If it's shut, turn around.", false),
   )
@@ -124,6 +127,7 @@ test "a heading's name ends at the period before its first direction" {
   (heading, name, stop) = each(
     ("Team St. Mary. Turn around. Turn around.\r", "St. Mary", "Turn around. Turn around."),
     ("Team West. Night shift. (Turn around)", "West. Night shift", "Turn around)"),
+    ("Team West. - “Turn around!”", "West", "“Turn around!”"),
     ("Team. Turn around", "", "Turn around"),
     ("Team Turn Around.", "Turn Around", ""),
   )

@@ -31,6 +31,19 @@ pub fn first(text: Str) -> Word? {
   if word.is_empty() { none } else { word_at(text, skipped.size, skipped.size + word.size) }
 }
 
+// Returns the spaces and punctuation that the text begins with.
+pub fn opening_gap(text: Str) -> Str { unicode.split_prefix_where(text, is_space_or_punctuation).0 }
+
+// Returns none if the word is all punctuation.
+pub fn without_opening_punctuation(text: Str, word: Word) -> Word? {
+  start = word.start + opening_gap(text[word.start..word.end]).size
+  if start == word.end { none } else { word_at(text, start, word.end) }
+}
+
+pub fn without_closing_punctuation(key: Str) -> Str {
+  unicode.split_suffix_where(key, is_space_or_punctuation).0
+}
+
 fn word_at(text: Str, start: Size, end: Size) -> Word {
   Word { key: unicode.name_key(text[start..end]), start, end }
 }
