@@ -20,6 +20,7 @@
 14. Adding advice such as "(look under the bridge)" to a sentence changes no distance and no block's standing. A remark that mentions passing through isn't advice.
 15. A stretch whose remark mentions passing through is never shown as counted.
 16. Putting punctuation around a direction in a note, a heading or a remark never hides it.
+17. Any run of Ctrl-K that cuts something, followed by Ctrl-Y, leaves the text as it was.
 
 ## Other rules
 - A block is one stretch of a street between two neighboring corners. One pass counts both sidewalks.
@@ -52,6 +53,8 @@
 - A map is refused if a street is joined to no other, two stretches leave a point in exactly one direction, an area has no blocks, or a street is called "The End" or "The Fork". A line that begins with # is a comment.
 - Changes are saved every two seconds and at exit. From the first change or Ctrl-S on, a file that's removed is written again, and one that another program has changed gets a warning and isn't overwritten until Ctrl-O. Text that can't be saved at exit is printed, and the exit code is 1. It goes to no second file.
 - A file with CR LF line ends can be opened. Once its text is changed, by typing or by F4, every line is saved with LF.
+- Any other key or a paste ends a run of Ctrl-K, but a pause doesn't. A press that cuts nothing forgets nothing.
+- Ctrl-U, Ctrl-W, Alt-D, Alt-Backspace and Ctrl-Backspace cut too. If one of them made the latest cut, Ctrl-Y puts back just what that press cut.
 - Ctrl-Z never suspends the program. On the help page and the report it does nothing.
 - The printout replaces an earlier one, but never the map or the directions.
 - F4 spells a name as the map does. It leaves out the name's periods only if no wording of that sentence can be read with them, as with ".38 Road".

@@ -14,6 +14,7 @@ The sample misses ten blocks and counts one twice, for you to mend. To start afr
 | Tab, Shift-Tab | Takes the highlighted suggestion, or highlights the next |
 | Ctrl-G | Goes to the next sentence that stops a trace |
 | Ctrl-Z, Ctrl-R | Undoes, redoes |
+| Ctrl-K, Ctrl-Y | Cuts to the end of the line, puts back all that the last run of Ctrl-K presses cut |
 | F1, F2, F3 | Shows all keys and sentences, shows the report, changes the zoom |
 | F4 | Writes the rest of the walk for the team that the caret is in |
 | Ctrl-P | Writes printout.txt, or the file named by `--out`: a page for each team, then every block |

@@ -3,6 +3,7 @@ import extra/tui
 import ./city { Area, BlockId, City }
 import ./complete { Suggestion }
 import ./coverage { Status }
+import ./cutter { Cutter }
 import ./finish { Addition }
 import ./plan { Team }
 import ./walk
@@ -41,6 +42,7 @@ pub type App {
   pub notice: Text? = none,  // shown until the next key
   pub page: Page? = none,
   editor: tui.Editor,
+  cutter: Cutter = Cutter.new(),
 }
   // No key leaves the walks behind their sentences, or the statuses behind the walks.
   claim every team in @teams.value { plan.is_traced(@town.value, team) }
@@ -118,10 +120,16 @@ pub fn App.is_being_typed(self, sentence: plan.Sentence) -> Bool {
     and not @suggestions.value.is_empty()
 }
 
+// Every key comes here first, whatever then handles it.
+pub fn App.begin_key(edit self, event: tui.Event) {
+  @notice = none
+  @cutter.begin_key(event)
+}
+
 // Types, deletes, moves the caret or undoes. Returns false if the event is none of those.
 pub fn App.handle(edit self, event: tui.Event) -> Bool {
   previous = @text()
-  if not @editor.handle_event(event) { return false }
+  if not @cutter.handle(edit @editor, event) { return false }
   if @text() != previous { @retrace() }
   @suggest()
   true

@@ -14,8 +14,8 @@ const list_rows = 5
 const alarm = Style { color: :red, bold: true }
 
 pub fn show(edit state: App) {
-  ui.intercept_keys(_ => {
-    state.notice = none
+  ui.intercept_keys(event => {
+    state.begin_key(event)
     false
   })
 
