@@ -97,6 +97,26 @@ test "F4 goes on from sentences with remarks, and writes none" {
     and not added.has('(')
 }
 
+test "F4 names the turn where the street turns and another goes straight on" {
+  town = town_of("""
+    street Alder: 0,0 100,0 100,100
+    street First: 0,0 0,100
+    street Elm: 100,0 200,0 200,100
+    street Birch: 0,100 100,100 200,100
+    area West: 40,0 100,60
+    """)
+  start = "Team West\nStart at Alder and First facing east."
+  var desk = Desk.new(town, start)
+  _ = desk.press(f4)
+  expect desk.state.text() == "{start}\nContinue to Elm.\nTurn left on Alder and continue to Birch."
+  legs = desk.state.teams.value[0].walk.legs
+  expect legs.map(leg => walker.length_of(town, leg.steps)) == [0, 100, 100]
+  expect desk.totals() == [2, 4, 0]
+
+  typed = Desk.new(town, "{start}\nContinue to Birch.")
+  expect typed.length(0, :counting) == 200 and typed.totals() == [2, 4, 0]
+}
+
 test "a team's own stop or misspelled name prevents F4, and another team's doesn't" {
   var desk = Desk.new(riverside(), """
     Team West
