@@ -2,8 +2,9 @@
 // This relies on the grammar and the walker, and on none of the code that F4 chooses sentences by.
 import random { Rng }
 import ./app { App }
-import ./city { BlockId, City }
+import ./city { BlockId, City, Step }
 import ./fixtures { town_of }
+import ./geometry { side_of }
 import ./plan
 import ./rambler { Streets, compass_names, street_names }
 import ./walk
@@ -143,6 +144,7 @@ fn expect_the_rules(seed: Int, names: [Text]) {
     pose = walk.pose_after(legs, at)
     if legs[at].pose is :started(..) { expect not world.can_count(pose, left, may_start: false) }
     world.expect_no_longer_sentence(pose, legs[at..])
+    world.expect_turns_to_be_named(pose, after.teams.value[0].sentences[at].move, legs[at])
     for step in legs[at].steps {
       if legs[at].purpose is :passing {
         passed.add(step.block)
@@ -159,13 +161,49 @@ fn expect_the_rules(seed: Int, names: [Text]) {
   expect Set.of(after.missed_blocks()) == left
 }
 
-// Expects that no one sentence does the work of the first two or more legs.
+// Returns whether someone who goes straight on after this step is sure to be on another street.
+fn World.misleads(self, step: Step) -> Bool {
+  ahead =
+    @town.corners[step.to].exits.filter(exit => side_of(step.arriving, exit.leaving) is :ahead)
+  ahead.size > 0 and ahead.all(exit => exit.street != step.street)
+}
+
+// Returns whether a sentence sets off along the walker's street at such a corner, and names no
+// turn.
+fn World.opens_with_unspoken_turn(self, pose: Pose, move: Move) -> Bool {
+  :face(course) | :walk(course, _, _) = move else return false
+  match pose {
+    :arrived(step) => (course is :onward or course == :onward_on(step.street)) and @misleads(step)
+    :turned(step) => course is :around and @misleads(step.reversed())
+    :nowhere | :started(..) => false
+  }
+}
+
+// The harm: the volunteers go straight on, while the trace turns with the street.
+fn World.expect_turns_to_be_named(self, pose: Pose, move: Move, leg: Leg) {
+  expect not @opens_with_unspoken_turn(pose, move)
+  for at in 1..leg.steps.size {
+    step = leg.steps[at - 1]
+    if not @misleads(step) { continue }
+
+    // A sentence may go past the corner only if none can end there.
+    ending = Leg { steps: [step], purpose: leg.purpose, pose: :arrived(step) }
+    expect not @legs_from(:turned(step)).any(((other, _)) => other == ending)
+  }
+}
+
+// Expects that no one sentence does the work of the first two or more legs, and names their turns.
 fn World.expect_no_longer_sentence(self, pose: Pose, legs: [Leg]) {
-  possible = @legs_from(pose).map(((leg, _)) => leg)
+  possible = @moves.filter_map((move, _) => {
+    if @opens_with_unspoken_turn(pose, move) { return none }
+    walker.follow(@town, pose, move) catch _ { return none }
+  })
+
   var steps = copy legs[0].steps
   for leg in legs[1..] {
     if legs[0].pose is :started(..) or leg.pose is :started(..) { return }
     if steps.size > 0 and leg.steps.size > 0 and leg.purpose != legs[0].purpose { return }
+    if steps.last() is some(last) and @misleads(last) { return }
     steps += leg.steps
     expect not possible.has(Leg { ..leg, steps })
     if legs[0].steps.is_empty() { return }
