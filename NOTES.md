@@ -59,6 +59,7 @@
 - The printout replaces an earlier one, but never the map or the directions.
 - F4 spells a name as the map does. It leaves out the name's periods only if no wording of that sentence can be read with them, as with ".38 Road".
 - F4 passes through a block before it counts it only if the walker has no other way on. That takes names such as "Oak" and "Oak Passing Through", since no sentence that counts can end at the second.
+- F4 still writes "Continue on Elm" to go straight ahead onto another street. Where a hairpin that it has to name is too tight for "Head", it writes "Turn around" and then "Keep left" or "Keep right". It doesn't change its route to avoid a turn that can't be named.
 - F4 writes no remarks.
 - F4 takes a half-typed sentence as a stop, and an unnamed team as one with no area.
 - For F4, a line that has only white space is blank.

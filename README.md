@@ -49,6 +49,8 @@ Put directions on a line of their own. The trace stops at a note if any of its s
 ## Finishing a walk
 F4 adds sentences below the team's last line, to count each block of its area that all the teams still miss. On a map with no areas, that's every missed block. They go on from where the team's directions end, and all else that they walk is marked as just passing through. There's a "Start at" only if the team has none, or once no sentences lead to the blocks that are left. A block that no sentence can count stays missed. The screen says what was added, and one Ctrl-Z takes it all back.
 
+Where the walker's street turns at a corner and another street goes straight ahead, F4 ends a sentence, and the next names the turn or the heading: "Continue to Elm. Turn left on Alder and continue to Birch." It leaves such a turn unspoken only if names that run together leave no way to say it. A typed "Continue to Birch" still follows Alder around that corner, with no warning.
+
 Where the blocks to count are a whole rectangular grid, the walk is at most 5% longer than the shortest possible, unless names that run together leave no way to say some of its turns. Elsewhere F4 keeps the passing through short, but the walk needn't be the shortest.
 
 F4 writes nothing, and says why, if the caret is in no team, if the team's trace stops, if the map has areas but none for this team, or if there's no missed block that it can count.

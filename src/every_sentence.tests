@@ -144,7 +144,6 @@ fn expect_the_rules(seed: Int, names: [Text]) {
     pose = walk.pose_after(legs, at)
     if legs[at].pose is :started(..) { expect not world.can_count(pose, left, may_start: false) }
     world.expect_no_longer_sentence(pose, legs[at..])
-    world.expect_turns_to_be_named(pose, after.teams.value[0].sentences[at].move, legs[at])
     for step in legs[at].steps {
       if legs[at].purpose is :passing {
         passed.add(step.block)
@@ -159,6 +158,9 @@ fn expect_the_rules(seed: Int, names: [Text]) {
 
   expect not world.can_count(walk.pose_after(legs, legs.size), left, may_start: true)
   expect Set.of(after.missed_blocks()) == left
+
+  added = after.teams.value[0].sentences[done.size..].map(sentence => sentence.move)
+  world.expect_turns_to_be_named(walk.pose_after(done, done.size), added, legs[done.size..])
 }
 
 // Returns whether someone who goes straight on after this step is sure to be on another street.
@@ -179,26 +181,47 @@ fn World.opens_with_unspoken_turn(self, pose: Pose, move: Move) -> Bool {
   }
 }
 
-// The harm: the volunteers go straight on, while the trace turns with the street.
-fn World.expect_turns_to_be_named(self, pose: Pose, move: Move, leg: Leg) {
-  expect not @opens_with_unspoken_turn(pose, move)
-  for at in 1..leg.steps.size {
-    step = leg.steps[at - 1]
-    if not @misleads(step) { continue }
+fn World.spoken_legs_from(self, pose: Pose) -> List<Leg> {
+  @moves.filter_map((move, _) => {
+    if @opens_with_unspoken_turn(pose, move) { return none }
+    walker.follow(@town, pose, move) catch _ { return none }
+  })
+}
 
-    // A sentence may go past the corner only if none can end there.
-    ending = Leg { steps: [step], purpose: leg.purpose, pose: :arrived(step) }
-    expect not @legs_from(:turned(step)).any(((other, _)) => other == ending)
+// Returns whether any sentences set off as this leg does, with no unspoken turn.
+fn World.can_speak(self, from: Pose, wanted: Leg) -> Bool {
+  var seen = Set.of([from]), pending: List<Pose> = [from]
+  while pending.pop() is some(pose) {
+    for leg in @spoken_legs_from(pose) {
+      if leg.steps.first() == wanted.steps[0] and leg.purpose == wanted.purpose { return true }
+      if leg.pose is :turned(_) and seen.add(leg.pose) { pending.push(leg.pose) }
+    }
+  }
+
+  false
+}
+
+// The harm: the volunteers go straight on, while the trace turns with the street.
+fn World.expect_turns_to_be_named(self, from: Pose, moves: [Move], legs: [Leg]) {
+  var pose = from, before_turns = from, is_unspoken = false
+  for at, leg in legs {
+    if @opens_with_unspoken_turn(pose, moves[at]) { is_unspoken = true }
+    pose = leg.pose
+    if pose is :turned(_) { continue }
+    expect not (is_unspoken and @can_speak(before_turns, leg))
+    (before_turns, is_unspoken) = (pose, false)
+
+    // A sentence may go past such a corner only if none can end there.
+    for step in leg.steps.filter(each => pose != :arrived(each) and @misleads(each)) {
+      ending = Leg { steps: [step], purpose: leg.purpose, pose: :arrived(step) }
+      expect not @spoken_legs_from(:turned(step)).has(ending)
+    }
   }
 }
 
 // Expects that no one sentence does the work of the first two or more legs, and names their turns.
 fn World.expect_no_longer_sentence(self, pose: Pose, legs: [Leg]) {
-  possible = @moves.filter_map((move, _) => {
-    if @opens_with_unspoken_turn(pose, move) { return none }
-    walker.follow(@town, pose, move) catch _ { return none }
-  })
-
+  possible = @spoken_legs_from(pose)
   var steps = copy legs[0].steps
   for leg in legs[1..] {
     if legs[0].pose is :started(..) or leg.pose is :started(..) { return }
@@ -215,4 +238,8 @@ test "F4 keeps its rules on winding streets" (seed: Int) { expect_the_rules(seed
 test "F4 keeps its rules whatever the streets are called" (seed: Int) {
   set_time_limit(120s)
   for names in name_lists { expect_the_rules(seed, names) }
+}
+
+test "F4 keeps its rules where no sentence can name a turn on the spot" {
+  expect_the_rules(-857, name_lists[0])
 }

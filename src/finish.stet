@@ -41,14 +41,15 @@ fn length_for(town: City, hops: [Hop], purpose: Purpose) -> Int {
   hops.sum(hop => if hop.purpose == purpose { walker.length_of(town, hop.steps) } else { 0 })
 }
 
-// Each sentence takes as many hops as it can.
+// Each sentence takes as much of its run as it can.
 fn lines_for(edit book: Phrasebook, from: Pose, hops: [Hop]) -> List<Text> {
   var lines = List<Text>(), pose = from
-  for run in hops.chunks_by(hop => hop.purpose) {
-    steps: List<Step> = run.flat_map(hop => hop.steps)
+  for (steps, purpose) in runs_of(edit book, hops) {
     var done = 0
     while done < steps.size {
-      passage = book.passage(pose, steps[done..], run[0].purpose) else panic("a hop can be said")
+      passage = book.passage(pose, steps[done..], purpose, names_turn: true)
+        else book.passage(pose, steps[done..], purpose)
+        else panic("a hop can be said")
       lines.append(passage.lines)
       done += passage.step_count
       pose = :arrived(steps[done - 1])
@@ -56,6 +57,22 @@ fn lines_for(edit book: Phrasebook, from: Pose, hops: [Hop]) -> List<Text> {
   }
 
   lines
+}
+
+// Joins the hops, except where their purpose changes or there's a turn that could be missed.
+fn runs_of(edit book: Phrasebook, hops: [Hop]) -> List<(List<Step>, Purpose)> {
+  var runs = List<(List<Step>, Purpose)>()
+  for at, hop in hops {
+    if at == 0
+        or hop.purpose != hops[at - 1].purpose
+        or book.has_turn_to_name(hops[at - 1].last(), hop.steps, hop.purpose) {
+      runs.push(([], hop.purpose))
+    }
+
+    runs[runs.size - 1].0.extend(hop.steps)
+  }
+
+  runs
 }
 
 // This has to fit in two rows of 80 columns.
