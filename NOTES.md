@@ -56,6 +56,7 @@
 - Any other key or a paste ends a run of Ctrl-K, but a pause doesn't. A press that cuts nothing forgets nothing.
 - Ctrl-U, Ctrl-W, Alt-D, Alt-Backspace and Ctrl-Backspace cut too. If one of them made the latest cut, Ctrl-Y puts back just what that press cut.
 - Ctrl-Z never suspends the program. On the help page and the report it does nothing.
+- F2 never wraps a line between a distance and its unit. From 80 columns up, each sentence's distance stands beside its last row. The printout's layout doesn't depend on the screen.
 - The printout replaces an earlier one, but never the map or the directions.
 - F4 spells a name as the map does. It leaves out the name's periods only if no wording of that sentence can be read with them, as with ".38 Road".
 - F4 passes through a block before it counts it only if the walker has no other way on. That takes names such as "Oak" and "Oak Passing Through", since no sentence that counts can end at the second.

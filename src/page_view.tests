@@ -49,14 +49,14 @@ test "at any width, the report is all there and no distance is parted from its u
     """)
   var text = "Team A\nStart at Oak and {name} facing west."
   for goal in ["the end", name, "the end, just passing through", name] {
-    scrap = ["x", "é ", "街", "a-b ", "\x01"][rng.below(5)]
+    scrap = ["x", "é ", "街", "a-b\t", "👍🏽", "\x01"][rng.below(6)]
     text += "\nTurn around to {goal} ({scrap.repeat(rng.below(90))}z)."
   }
 
   state = App.new(town, text)
   printed = report.pages(town, state.teams.value).join("").lines().map(line => "{line}")
   for columns in [rng.between(20, 59), rng.between(60, 79), 80, rng.between(81, 120)] {
-    rows = report_rows(state, (columns, 160))
+    rows = report_rows(state, (columns, 300))
     expect rows.join("").replace(" ", "") == printed.join("").replace(" ", "").replace("\x01", "?")
     expect whole_distances(rows) == whole_distances(printed)
     beside = rows.count(

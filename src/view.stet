@@ -6,6 +6,7 @@ import ./coverage { Status }
 import ./explain
 import ./help
 import ./map_view
+import ./page_view
 import ./report
 import ./text_view
 import ./walker { Purpose }
@@ -20,10 +21,7 @@ pub fn show(edit state: App) {
   })
 
   if state.page is some(page) {
-    ui.panel(
-      page.title,
-      () => ui.scroll_list("page", page.lines.value.size, at => ui.text(page.lines.value[at])),
-    )
+    page_view.show(page, state.town.unit)
     if file_message(state) is some((message, style)) { ui.text(message, style: style) }
     ui.label("Esc back  Arrows scroll  ^P print  ^Q quit", style: Style { dim: true })
     if ui.is_pressed(:escape) { state.page = none }
