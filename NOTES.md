@@ -41,7 +41,7 @@
 - Each block's length is rounded to a whole unit, and longer distances are sums of those.
 - Names match whatever their case, and whatever periods, commas, colons, semicolons or parentheses they have. They can't be shortened.
 - A period doesn't end a sentence if the next word carries it on, as in "Main St. and First" or "Continue to Fifth. Just passing through".
-- In a note or a heading, a direction also ends at a period before a capital, or at any period if it began in lower case. So "Note: Continue to Elm Ave. Just be careful" stops the trace, and "Note: Continue to Elm Ave. if it's open" doesn't, on a map that has "Elm Ave.".
+- In a note or a heading, a direction also ends at a period before a capital, or at any period if it began in lower case. So "Note: Continue to Elm Ave. Just be careful" stops the trace, and "Note: Continue to Elm Ave. if it's open" doesn't, on a map that has "Elm Ave.". A quotation mark or a dash after the period ends it as a capital does, except for one that closes a name, as in `"Continue to Elm Ave." if it's open`.
 - Around a direction or a mention of passing through, symbols such as "*", ">" and emoji are taken as punctuation.
 - Closing parentheses aren't a remark if the sentence reads on through them, as in "Continue to Third (passing through)", "Continue to Main (North)", "Start at Alder and First (facing east)" and "Turn left on Third (to Birch)".
 - A remark may not hold a whole direction. One that begins it, as in "(then turn around)", or follows a period, as in "(It's dark. Turn around.)", stops the trace at the remark's sentence.

@@ -318,14 +318,20 @@ fn begins_with_direction(town: City, text: Str, rest: [Word]) -> Bool {
 // Returns whether a reader could take these words as a sentence. The grammar carries on past the
 // period of "Continue to Third. Just be careful", but a reader goes by the capitals.
 fn could_end(town: City, text: Str, sentence: [Word]) -> Bool {
-  after = text[sentence[sentence.size - 1].end..]
+  last = sentence[sentence.size - 1]
+  after = text[last.end..]
   gap = words.opening_gap(after)
   if gap == after { return true }
   if gap.find_last('(') is some(open) and is_rest_of_remark(after[open + 1..]) { return true }
 
-  // A closing quotation mark goes with its period, so the next word is sought from the space on.
   period = gap.find('.') else return false
-  beyond = after[period + (gap[period..].find(' ') else 0)..]
+
+  // A closing quotation mark shows that a period is a full stop, unless the period is a name's own.
+  var beyond = after[period..]
+  if town.is_abbreviation(last) and gap[period..].find(' ') is some(space) {
+    beyond = beyond[space..]
+  }
+
   next = words.first(beyond) else panic("a word follows the gap")
   is_lower(text, sentence[0]) or not is_lower(beyond, next) or is_full_stop(town, sentence, next)
 }

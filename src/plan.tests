@@ -116,6 +116,7 @@ test "a note's direction is noticed even if it can't be walked, or could mean tw
     ("Continue to Elm Ave. if the gate is shut.", false),
     (`"Continue to Elm Ave." if the gate is shut.`, false),
     ("Continue to Elm Ave. - it's dark.", true),
+    (`"It's dark. Turn around." and wait`, true),
     ("(Turn around (slowly))!", true),
     ("Turn left on Road. and look under the bridge.", false),
     ("If it's shut, turn around.", false),
