@@ -52,6 +52,16 @@ test "what F4 writes is saved with no other key" with scenarios {
   })
 }
 
+test "a file with CR LF is saved with LF once it's changed, and not before" with scenarios {
+  (keys, saved) = each(("", "Team West\r\nNote:\r\n"), (" x", "Team West\nNote: x\n"))
+  with_files(() => {
+    write_file("walks.txt", "Team West\r\nNote:\r\n")
+    editor = start_editor()
+    editor.type_text("{keys}\x11")
+    expect editor.wait_for_exit(5s) == 0 and read_file("walks.txt") == saved
+  })
+}
+
 test "F4's summary doesn't hide that its sentences weren't saved" with scenarios {
   with_files(() => {
     write_file("walks.txt", "Team West")
