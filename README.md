@@ -66,7 +66,7 @@ A point is two whole numbers, east and north, in `meters` or `feet`. Streets mee
     area West: 0,0 600,100
 
 ## What's proved, and what's tested
-The proofs begin once the map has been cut into blocks and the text has been read as sentences. **Those two jobs are only tested.** The reading includes finding the sentences, their streets and their remarks, noticing the words that mark passing through, and noticing a direction in a note, a heading or a remark. REVIEWS.md has cases that it gets wrong.
+The proofs begin once the map has been cut into blocks and the text has been read as sentences. **Those two jobs are only tested.** The reading includes finding the sentences, their streets and their remarks, noticing a mention of passing through and whether it is the mark, and noticing a direction in a note, a heading or a remark.
 
 From there on, these are proved:
 - **The map.** Each block joins the corners at its two ends, and leaves each in the direction that it's drawn. Its length, its name and its area are only tested.
@@ -74,16 +74,16 @@ From there on, these are proved:
 - **Setting off.** "Start at" picks the one corner that's on both streets. "Turn", "Continue", "Keep" and "Head" each take the way that they name, and are refused only if no single way fits (src/meaning.stet has the exact rules). Two things are only tested: that "Head" needs its branch to be 6 degrees nearer than the next, and that a fork's branches never tie for "Keep".
 - **Stopping.** A sentence's walk keeps to its street, has no block twice, and stops at the first corner that has the named street, the end or the fork. It's refused only if the street doesn't lead there. Apart from a "Start at", a walker never jumps.
 - **The trace.** It follows a team's sentences in order, and ends at the first that can't be followed. It never follows one that's found to have two meanings. The message that explains a stop is only tested.
-- **Remarks.** A remark never sends the walker another way. If a direction is noticed in it, the trace stops. If a mention of passing through is noticed in it, its sentence either passes through a stretch or stops the trace, and it's the remark that marks the stretch only if it's found to begin with the mark. Otherwise it changes nothing. That each remark is applied to its sentence, and printed whole, is only tested.
+- **Remarks.** A remark never sends the walker another way. If a direction is noticed in it, the trace stops. If a mention of passing through is noticed in it, its sentence either passes through a stretch or stops the trace. It turns counting into passing through only if it's found to begin with the mark. Otherwise it changes nothing. That each remark is applied to its sentence, and printed whole, is only tested.
 - **The tally.** A block is shown as missed if no team counts it, as once if it's counted one time in all, and otherwise as twice. Passing through adds nothing.
 - **Completion.** Given where the walker is and what the sentence says so far, only streets that can be reached are offered, and each of those is offered if it fits the letters typed. Working those out from the caret, matching the letters, offering nothing in a remark and inserting the name are only tested.
 - **The pages.** The distance beside a sentence is the sum of its blocks' lengths, and so are a team's two totals. A team that has an area gets a list of just that area's missed blocks. The last page has each block in the right one of its three lists. The rest is only tested, including each sentence's words, the warning that a page is incomplete, who is said to count a block, and joining the pages into the printout.
-- **The screen.** After any key, the three totals and the missed blocks agree with the tally, and the walk to be drawn never goes past the end of the trace. That the tally keeps up with the typing, that the walk reaches the caret, the distances in the margin and all drawing are only tested.
+- **The screen.** After any key, the three totals and the missed blocks agree with the tally, and the walk to be drawn never goes past the end of the trace. That the tally keeps up with the typing, that the walk reaches the caret, the distances in the margin, cutting and putting back, and all drawing, F2's included, are only tested.
 - **Saving.** A save succeeds only if it has written the file or found it as it was left. If a change couldn't be saved, the editor has a warning to show. What's written and when, and that another program's changes aren't overwritten, are only tested.
 - **F4.** It leaves the text alone if the caret is in no team, the team's trace stops, or the map has areas but none for this team.
 
-F4's route isn't proved, but it's checked at every press, and it's proved that the check can't be skipped. The team's trace mustn't stop, and a block may change only from missed to counted once, and only if F4 was to count it. If the check ever failed, the editor would go back to how it was. Each new line is also read back, and kept only if it's the one sentence that was meant, with no remark. The rest is only tested: that F4 only adds lines, where they go, that it counts all that it can, when it starts again, the walk's length, its speed and the summary.
+F4's route isn't proved, but it's checked at every press, and it's proved that the check can't be skipped. The team's trace mustn't stop, and a block may change only from missed to counted once, and only if F4 was to count it. If the check ever failed, the editor would go back to how it was. Each new line is also read back, and kept only if it's the one sentence that was meant, with no remark. The rest is only tested: that F4 only adds lines, where they go, that it counts all that it can, that it names the turns that could be missed, when it starts again, the walk's length, its speed and the summary.
 
-The tests compare the program with two separate models of a walker. One is on a grid, at several angles. The other is on random maps with bends, forks, divided roads, loops, dead ends, changes of name and areas, and checks the printed directions and lists, the completions in mid-walk and the screen's numbers. Names are tested with random periods, on the map and in the text, and notes and headings with random mixes of directions and advice. Remarks are added to the second model's walks and to sentences with those names, and have to be printed whole and change nothing else. Areas are tested with blocks and borders that are drawn with random extra points. F4 is tested on random maps with awkward names, against a search that tries every sentence, and its distances against searches that try every walk. Saving is tested after a signal, on a full or failing disk, with two editors on one file and with the file removed or replaced.
+The tests compare the program with two separate models of a walker. One is on a grid, at several angles. The other is on random maps with bends, forks, divided roads, loops, dead ends, changes of name and areas, and checks the printed directions and lists, the completions in mid-walk and the screen's numbers. Names are tested with random periods, on the map and in the text, and notes and headings with random mixes of directions and advice. Directions in notes, headings and remarks are tested with random punctuation around them, and so are mentions of passing through. Remarks are added to the second model's walks and to sentences with those names, and have to be printed whole and change nothing else. Areas are tested with blocks and borders that are drawn with random extra points. F4 is tested on random maps with awkward names, against a search that tries every sentence, and its distances against searches that try every walk. Runs of Ctrl-K are tested from every place in random texts, and F2 at random widths. Saving is tested after a signal, on a full or failing disk, with two editors on one file and with the file removed or replaced.
 
 Checked only at run time: that an index is in range and that a sum doesn't overflow. Nothing proves that the program never panics or hangs.
