@@ -1,10 +1,7 @@
 // Presses F4 in an editor of 80 by 24.
-import extra/term_ui as ui
-import ./app { App }
-import ./city { City }
 import ./coverage { Status }
+import ./desk { Desk }
 import ./fixtures { riverside, town_of, trident }
-import ./view
 import ./walker { Purpose }
 
 const f4 = "\x1bOS"
@@ -12,24 +9,10 @@ const undo = "\x1a"
 const redo = "\x12"
 const sample_bytes: [u8] = embed "../examples/riverside.txt"
 
-type Desk { state: App, session: ui.Session }
-
-fn Desk.new(take town: City, text: Str) -> Desk {
-  Desk { state: App.new(town, text), session: ui.Session.new((80, 24)) }
-}
-
-// Returns the screen's words, so that a message reads the same wherever it's wrapped.
-fn Desk.press(edit self, keys: Str) -> Text {
-  @session.send_keys(keys)
-  frame =
-    @session.render((edit provider) => with ui.View = edit provider { view.show(edit @state) })
-  frame.text().words().list().join(" ")
-}
-
 // Presses F4 with the caret in front of these words.
 fn Desk.finish_at(edit self, words: Str) -> Text {
   @state.move_caret(@state.text().find_bytes(words) else panic("the text lacks {words}"))
-  @press(f4)
+  @words_after(f4)
 }
 
 fn Desk.expect_nothing_at(edit self, words: Str, reason: Str) {
@@ -61,9 +44,9 @@ test "the sample's West is finished below its note, as one step to undo" {
   expect not text[west.size..caret].contains("Start at")
 
   desk.expect_nothing_at("to First.", "this team has no missed blocks")
-  _ = desk.press(undo)
+  desk.press(undo)
   expect desk.state.text() == sample and desk.totals() == [18, 10, 1]
-  _ = desk.press(redo)
+  desk.press(redo)
   expect desk.state.text() == text and desk.totals() == [22, 6, 1]
 }
 
@@ -91,7 +74,7 @@ test "F4 goes on from sentences with remarks, and writes none" {
     Continue to Third (look under the bridge).
     """
   var desk = Desk.new(riverside(), text)
-  expect desk.press(f4).contains("Added 15 blocks, counting 1,620 m")
+  expect desk.words_after(f4).contains("Added 15 blocks, counting 1,620 m")
   expect desk.state.text().strip_prefix("{text}\n") is some(added)
     and not added.contains("Start at")
     and not added.has('(')
@@ -107,7 +90,7 @@ test "F4 names the turn where the street turns and another goes straight on" {
     """)
   start = "Team West\nStart at Alder and First facing east."
   var desk = Desk.new(town, start)
-  _ = desk.press(f4)
+  desk.press(f4)
   expect desk.state.text() == "{start}\nContinue to Elm.\nTurn left on Alder and continue to Birch."
   legs = desk.state.teams.value[0].walk.legs
   expect legs.map(leg => walker.length_of(town, leg.steps)) == [0, 100, 100]
@@ -138,7 +121,7 @@ test "nothing is written for no team, or for an unnamed one on a map with areas"
 
 test "nothing is written if no missed block can be counted" {
   var desk = Desk.new(trident(), "Start at Park and First facing east.")
-  expect desk.press(f4).contains("Left 1 block missed")
+  expect desk.words_after(f4).contains("Left 1 block missed")
   desk.expect_nothing_at("Start", "no sentence can count the 1 block left missed.")
   expect desk.state.missed_blocks().map(block => desk.state.town.value.blocks[block].halfway.y)
     == [0]
@@ -154,11 +137,11 @@ test "the whole summary can be read, until the next key" {
     street Pier: -500,0 -500,100
     """)
   var desk = Desk.new(town, "Start at Park and First facing east.")
-  expect desk.press(f4).contains(
+  expect desk.words_after(f4).contains(
     "Added 6 blocks, counting 60,000,200 m and passing through 30,000,100 m. Added a start. "
       + "Left 1 block missed, which no sentence can count."
   )
-  expect not desk.press("\x1b[D").contains("Added")
+  expect not desk.words_after("\x1b[D").contains("Added")
 }
 
 test "new lines go after the last that isn't blank, and end as it does" {
@@ -181,21 +164,21 @@ test "new lines go after the last that isn't blank, and end as it does" {
 
 test "undoing F4 takes none of the typing on either side of it" {
   var desk = Desk.new(riverside(), "Team We")
-  _ = desk.press("st{f4}")
+  desk.press("st{f4}")
   text = desk.state.text()
-  _ = desk.press("x{undo}")
+  desk.press("x{undo}")
   expect desk.state.text() == text and text.contains("Start at")
-  _ = desk.press(undo)
+  desk.press(undo)
   expect desk.state.text() == "Team West"
 }
 
 test "F4 is in the line of keys and on the help page, and does nothing on a page" {
   var desk = Desk.new(riverside(), "Team West")
-  expect desk.press("").ends_with("F4 finish ^G next stop ^Z undo ^P print ^Q quit")
-  expect desk.press("\x1bOP").contains("F4 finish this team's walk")
+  expect desk.words_after("").ends_with("F4 finish ^G next stop ^Z undo ^P print ^Q quit")
+  expect desk.words_after("\x1bOP").contains("F4 finish this team's walk")
   for key in ["\x1bOP", "\x1bOQ"] {
-    page = desk.press(key)
-    expect desk.press(f4) == page and desk.state.text() == "Team West"
-    _ = desk.press("\x1b")
+    page = desk.words_after(key)
+    expect desk.words_after(f4) == page and desk.state.text() == "Team West"
+    desk.press("\x1b")
   }
 }

@@ -1,26 +1,24 @@
 import random
-import extra/term_ui as ui
-import ./app { App }
+import ./city { City }
+import ./desk { Desk }
 import ./fixtures { riverside, town_of }
+import ./plan
 import ./report
-import ./view
 
 const sample: [u8] = embed "../examples/riverside.txt"
 
 // Presses F2 on a wide screen, resizes it, and returns the rows inside the report's frame.
-fn report_rows(take state: App, size: (Int, Int)) -> List<Text> {
-  var session = ui.Session.new((200, 24))
-  session.send_keys("\x1bOQ")
-  _ = session.render((edit provider) => with ui.View = edit provider { view.show(edit state) })
-  session.resize(size)
-  frame = session.render((edit provider) => with ui.View = edit provider { view.show(edit state) })
-  frame.text()
+fn report_rows(town: City, text: Str, size: (Int, Int)) -> List<Text> {
+  var desk = Desk.new(town, text, (200, 24))
+  desk.press("\x1bOQ")
+  desk.session.resize(size)
+  desk.screen()
     .lines()
     .filter_map(line => "{(try line.split_text("│").get(1)).trim_suffix("┃").trim_end()}")
 }
 
 test "at 80 columns, the report has each distance beside its sentence" {
-  rows = report_rows(App.new(riverside(), sample.utf8_lossy()), (80, 24))
+  rows = report_rows(riverside(), sample.utf8_lossy(), (80, 24))
   expect rows.any(row => row.starts_with("  2. Continue to First.") and row.ends_with(" 240 m"))
   expect rows.any(row => row.contains("just passing through.") and row.ends_with(" 100 m"))
 }
@@ -53,10 +51,9 @@ test "at any width, the report is all there and no distance is parted from its u
     text += "\nTurn around to {goal} ({scrap.repeat(rng.below(90))}z)."
   }
 
-  state = App.new(town, text)
-  printed = report.pages(town, state.teams.value).join("").lines().map(line => "{line}")
+  printed = report.pages(town, plan.teams_of(town, text)).join("").lines().map(line => "{line}")
   for columns in [rng.between(20, 59), rng.between(60, 79), 80, rng.between(81, 120)] {
-    rows = report_rows(state, (columns, 300))
+    rows = report_rows(town, text, (columns, 300))
     expect rows.join("").replace(" ", "") == printed.join("").replace(" ", "").replace("\x01", "?")
     expect whole_distances(rows) == whole_distances(printed)
     beside = rows.count(

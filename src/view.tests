@@ -1,48 +1,37 @@
+import ./desk { Desk }
 import ./fixtures { riverside }
 import ./plan
 
 const up = "\x1b[A"
 const started = "Team West\nStart at Alder and First facing south.\n\n"
 
-// An editor on a screen with no terminal.
-type Desk { state: App, session: ui.Session }
-
-fn Desk.new(text: Str, size: (Int, Int) = (120, 30)) -> Desk {
-  Desk { state: App.new(riverside(), text), session: ui.Session.new(size) }
-}
-
-fn Desk.frame_after(edit self, keys: Str) -> Frame {
-  @session.send_keys(keys)
-  @session.render((edit provider) => with ui.View = edit provider { show(edit @state) })
-}
-
-fn Desk.press(edit self, keys: Str) -> Text { @frame_after(keys).text() }
+fn wide_desk(text: Str) -> Desk { Desk.new(riverside(), text, (120, 30)) }
 
 fn underlined_text(frame: Frame) -> Text {
   frame.runs().join([]).filter(run => run.style.underline).map(run => run.text).join("")
 }
 
 test "a typed sentence is traced and measured" {
-  var desk = Desk.new(started)
-  screen = desk.press("turn left on Alder and continue to Fifth\r")
+  var desk = wide_desk(started)
+  screen = desk.screen_after("turn left on Alder and continue to Fifth\r")
   expect screen.contains("480 m")
     and screen.contains("Team West is at Alder and Fifth, facing east.")
 }
 
 test "Tab takes a suggestion, Shift-Tab skips one, and Ctrl-Z and Ctrl-R undo and redo" {
-  var desk = Desk.new(started)
+  var desk = wide_desk(started)
   expect ui.highlighted_text(desk.frame_after("\t\t\t\x1b[Z")).words().list() == ["↓", "Third"]
-  _ = desk.press("\t")
+  desk.press("\t")
   expect desk.state.text().ends_with("\nTurn left on Alder and continue to Third\n")
-  _ = desk.press("\x1a")
+  desk.press("\x1a")
   expect desk.state.text().ends_with("continue to \n") and not desk.state.statuses.value.has(:once)
-  _ = desk.press("\x12")
+  desk.press("\x12")
   expect desk.state.statuses.value.count(status => status == :once) == 2
 }
 
 test "nothing is suggested inside a word" {
-  var desk = Desk.new(started)
-  expect desk.press("Turn left on Alder\x1b[D").contains("No suggestions")
+  var desk = wide_desk(started)
+  expect desk.screen_after("Turn left on Alder\x1b[D").contains("No suggestions")
 }
 
 test "inside a remark nothing is suggested, and the walk is drawn through its sentence" {
@@ -50,41 +39,41 @@ test "inside a remark nothing is suggested, and the walk is drawn through its se
     "Team West\nStart at Alder and First facing east (meet by the library).\nContinue to Third ("
   remark = each("look under the bridge", " just look. Turn , then. ")
   text = "{before}{remark})."
-  var desk = Desk.new(text)
+  var desk = wide_desk(text)
   for offset in before.size..=before.size + remark.size {
     desk.state.move_caret(offset)
-    screen = desk.press("\t")
+    screen = desk.screen_after("\t")
     expect screen.contains("No suggestions") and desk.state.text() == text
     expect screen.contains("Team West is at Alder and Third, facing east.")
   }
 }
 
 test "a remark is still known when the text above its team changes" {
-  var desk = Desk.new("Team East\nTeam West\nStart at Alder and First ( by the library).")
-  _ = desk.press(" at night")
+  var desk = wide_desk("Team East\nTeam West\nStart at Alder and First ( by the library).")
+  desk.press(" at night")
   desk.state.move_caret(desk.state.text().size - " by the library).".size)
-  expect desk.press("").contains("No suggestions")
-  expect desk.press("\x1b[D").contains("facing north")
+  expect desk.screen().contains("No suggestions")
+  expect desk.screen_after("\x1b[D").contains("facing north")
 }
 
 test "the walker is wherever the caret is" {
-  var desk = Desk.new("{started}Turn left on Alder.\nContinue to Second.\nContinue to Third.")
-  expect desk.press("").contains("at Alder and Third")
-  expect desk.press(up).contains("at Alder and Second")
-  expect desk.press("\x01").contains("at Alder and First, facing east")
+  var desk = wide_desk("{started}Turn left on Alder.\nContinue to Second.\nContinue to Third.")
+  expect desk.screen().contains("at Alder and Third")
+  expect desk.screen_after(up).contains("at Alder and Second")
+  expect desk.screen_after("\x01").contains("at Alder and First, facing east")
 }
 
 test "a half-typed sentence isn't an error until it can't work" {
-  var desk = Desk.new(started)
-  expect not desk.press("Turn left on Al").contains("stops")
-  expect desk.press("\x15Turn right on Alder")
+  var desk = wide_desk(started)
+  expect not desk.screen_after("Turn left on Al").contains("stops")
+  expect desk.screen_after("\x15Turn right on Alder")
     .contains("stops at sentence 2. Alder doesn't go right here. It goes left (east).")
 }
 
 test "Ctrl-G goes to a sentence that stops a trace" {
-  var desk = Desk.new("{started}Team East\nTurn around.\n")
-  expect desk.press("\x07").contains("Team East stops at sentence 1.")
-  expect desk.press(up).contains("It stops further on")
+  var desk = wide_desk("{started}Team East\nTurn around.\n")
+  expect desk.screen_after("\x07").contains("Team East stops at sentence 1.")
+  expect desk.screen_after(up).contains("It stops further on")
 }
 
 test "a direction in a note or a heading is shown like any other stop" {
@@ -92,7 +81,7 @@ test "a direction in a note or a heading is shown like any other stop" {
     ("Note: Dark. Turn around.", "Note: Dark. Turn around.", "Team West stops at sentence 2."),
     ("Team East. Turn around.", "Turn around.", "Team East stops at sentence 1."),
   )
-  var desk = Desk.new("{started}{line}\nTurn left on Alder.")
+  var desk = wide_desk("{started}{line}\nTurn left on Alder.")
   frame = desk.frame_after("\x1b[1;5H\x07")
   expect desk.state.caret() == started.size + line.size
   expect frame.text().contains("1 team stopped") and frame.text().contains(stop)
@@ -101,22 +90,22 @@ test "a direction in a note or a heading is shown like any other stop" {
 }
 
 test "long directions scroll to keep the caret in view" {
-  var desk = Desk.new("{started}{"Note: on\n".repeat(100)}Note: last")
-  expect desk.press("").contains("Note: last")
-  expect desk.press("\x1b[1;5H").contains("Start at Alder")
+  var desk = wide_desk("{started}{"Note: on\n".repeat(100)}Note: last")
+  expect desk.screen().contains("Note: last")
+  expect desk.screen_after("\x1b[1;5H").contains("Start at Alder")
 }
 
 test "F1 and F2 open pages, in which typing changes nothing" {
-  var desk = Desk.new(started)
-  expect desk.press("\x1bOPxyz").contains("just passing through")
-  expect desk.press("\x1b").contains("Missed in West: 17") and desk.state.text() == started
-  expect desk.press("\x1bOQ").contains("Missed blocks in area West: 17")
-  expect desk.press("\x1b[F").contains("Blocks counted once: 0")
+  var desk = wide_desk(started)
+  expect desk.screen_after("\x1bOPxyz").contains("just passing through")
+  expect desk.screen_after("\x1b").contains("Missed in West: 17") and desk.state.text() == started
+  expect desk.screen_after("\x1bOQ").contains("Missed blocks in area West: 17")
+  expect desk.screen_after("\x1b[F").contains("Blocks counted once: 0")
 }
 
 test "the help page shows how to keep left or right, on a screen of 80 by 24" {
-  var desk = Desk.new(started, (80, 24))
-  expect desk.press("\x1bOP")
+  var desk = Desk.new(riverside(), started, (80, 24))
+  expect desk.screen_after("\x1bOP")
     .lines()
     .any(
       line => line.contains("Keep left on")
@@ -126,25 +115,27 @@ test "the help page shows how to keep left or right, on a screen of 80 by 24" {
 }
 
 test "the help page shows a remark, on a screen of 80 by 24" {
-  var desk = Desk.new(started, (80, 24))
-  expect desk.press("\x1bOP").contains("Continue to Third (look under the bridge).   a remark")
+  var desk = Desk.new(riverside(), started, (80, 24))
+  expect desk.screen_after("\x1bOP")
+    .contains("Continue to Third (look under the bridge).   a remark")
 }
 
 test "the totals follow each key" {
-  var desk = Desk.new(started)
-  expect desk.press("Turn left on Alder to Third").contains("2 once  ┄┄ 27 missed  ══ 0 twice")
-  expect desk.press(". Turn around to Second").contains("1 once  ┄┄ 27 missed  ══ 1 twice")
-  expect desk.press(", j\t").contains("2 once  ┄┄ 27 missed  ══ 0 twice")
+  var desk = wide_desk(started)
+  expect desk.screen_after("Turn left on Alder to Third")
+    .contains("2 once  ┄┄ 27 missed  ══ 0 twice")
+  expect desk.screen_after(". Turn around to Second").contains("1 once  ┄┄ 27 missed  ══ 1 twice")
+  expect desk.screen_after(", j\t").contains("2 once  ┄┄ 27 missed  ══ 0 twice")
 }
 
 test "a line's distance is that of all its sentences" {
-  var desk = Desk.new("{started}Turn left on Alder to Second. Continue to Fourth.\n")
-  expect desk.press("").contains(" 360 m│")
+  var desk = wide_desk("{started}Turn left on Alder to Second. Continue to Fourth.\n")
+  expect desk.screen().contains(" 360 m│")
 }
 
 test "the first missed blocks are named, and the rest are counted" {
-  var desk = Desk.new("{started}Turn left on Alder to Second.")
-  (_, some(panel)) = desk.press("").cut_text("Missed in West: 16 ") else panic("there's no list")
+  var desk = wide_desk("{started}Turn left on Alder to Second.")
+  (_, some(panel)) = desk.screen().cut_text("Missed in West: 16 ") else panic("there's no list")
   expect panel.lines()[1..6].map(line => "{line.split_text("│").list()[3].trim()}") == [
     "Alder from Second to Third",
     "Birch from First to Second",
@@ -194,9 +185,9 @@ test "after any keys, at any size, the coverage is that of the text" (
   columns: u8,
   rows: u8,
 ) {
-  var desk = Desk.new(started, (columns % 100, rows % 30))
+  var desk = Desk.new(riverside(), started, (columns % 100, rows % 30))
   for pick in picks {
-    _ = desk.frame_after(some_keys[pick % some_keys.size])
+    desk.press(some_keys[pick % some_keys.size])
     teams = plan.teams_of(desk.state.town.value, desk.state.text())
     expect desk.state.teams.value == teams
     expect desk.state.statuses.value == coverage.statuses(29, teams)

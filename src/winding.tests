@@ -1,14 +1,12 @@
 // Compares the program with the rambler, on random maps that have all that a grid lacks.
 import random { Rng }
-import extra/term_ui as ui
-import ./app { App }
 import ./city { City }
 import ./complete
+import ./desk { Desk }
 import ./fixtures { town_of }
 import ./plan
 import ./rambler { Opening, Ramble, Rambler, Spot, Streets, Stretch, Way, goals, street_names }
 import ./report
-import ./view
 
 // `outline` is a box between two spots, or a triangle.
 data District { name: Text, outline: List<Spot> }
@@ -318,10 +316,9 @@ test "just the streets that meet once are completed in a start" (seed: Int) {
 test "the screen shows the rambler's totals, missed blocks and distances" (seed: Int, pick: u8) {
   night = Night.random(seed)
   ramble = night.rambles[pick % 3]
-  var state = App.new(night.town(), night.text()), session = ui.Session.new((240, 120))
-  state.move_caret(night.rambles[..pick % 3].sum(earlier => earlier.text().size) + "Team".size)
-  screen =
-    session.render((edit provider) => with ui.View = edit provider { view.show(edit state) }).text()
+  var desk = Desk.new(night.town(), night.text(), (240, 120))
+  desk.state.move_caret(night.rambles[..pick % 3].sum(earlier => earlier.text().size) + "Team".size)
+  screen = desk.screen()
 
   (once, missed, twice) = (night.counted(1), night.counted(0), night.counted(2))
   expect screen.contains(" {once.size} once  ┄┄ {missed.size} missed  ══ {twice.size} twice ")
