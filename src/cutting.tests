@@ -1,6 +1,6 @@
 // Cuts text and puts it back, by the editor's keys.
 import ./desk { Desk }
-import ./fixtures { riverside }
+import ./fixtures { riverside, started }
 
 const cut = "\x0b"
 const put_back = "\x19"
@@ -11,7 +11,6 @@ fn desk_at(text: Str, caret: Size) -> Desk {
   desk
 }
 
-const started = "Team West\nStart at Alder and First facing east.\n"
 const shelter = "Note: Ask at the shelter.\n"
 const gate = "Note: Gate code 4412.\n"
 

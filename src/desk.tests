@@ -3,6 +3,7 @@ import extra/term_ui as ui
 import extra/tui { Frame }
 import ./app { App }
 import ./city { City }
+import ./fixtures
 import ./view
 
 pub data Desk { state: App, session: ui.Session }
@@ -32,3 +33,5 @@ pub fn Desk.text_after(edit self, keys: Str) -> Text {
   @press(keys)
   @state.text()
 }
+
+pub fn Desk.totals(self) -> List<Int> { fixtures.totals_of(@state.statuses.value) }

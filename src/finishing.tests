@@ -1,13 +1,11 @@
 // Presses F4 in an editor of 80 by 24.
-import ./coverage { Status }
 import ./desk { Desk }
-import ./fixtures { riverside, town_of, trident }
+import ./fixtures { riverside, sample_directions, town_of, trident }
 import ./walker { Purpose }
 
 const f4 = "\x1bOS"
 const undo = "\x1a"
 const redo = "\x12"
-const sample_bytes: [u8] = embed "../examples/riverside.txt"
 
 // Presses F4 with the caret in front of these words.
 fn Desk.finish_at(edit self, words: Str) -> Text {
@@ -21,18 +19,13 @@ fn Desk.expect_nothing_at(edit self, words: Str, reason: Str) {
   expect @state.text() == before and before[@state.caret()..].starts_with(words)
 }
 
-// Returns how many blocks are counted once, missed and counted twice.
-fn Desk.totals(self) -> List<Int> {
-  Status.all.map(status => @state.statuses.value.count(other => other == status))
-}
-
 fn Desk.length(self, team: Size, purpose: Purpose) -> Int {
   legs = @state.teams.value[team].walk.legs.filter(leg => leg.purpose == purpose)
   legs.sum(leg => walker.length_of(@state.town.value, leg.steps))
 }
 
 test "the sample's West is finished below its note, as one step to undo" {
-  sample = sample_bytes.utf8_lossy()
+  sample = sample_directions()
   var desk = Desk.new(riverside(), sample)
   expect desk.finish_at("to First.")
     .contains("Added 4 blocks, counting 400 m and passing through 340 m. F1")
@@ -51,7 +44,7 @@ test "the sample's West is finished below its note, as one step to undo" {
 }
 
 test "the sample's East gets what West has left of their border" {
-  var desk = Desk.new(riverside(), sample_bytes.utf8_lossy())
+  var desk = Desk.new(riverside(), sample_directions())
   _ = desk.finish_at("West")
   expect desk.finish_at("East")
     .contains("Added 6 blocks, counting 660 m and passing through 340 m.")

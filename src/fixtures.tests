@@ -1,15 +1,24 @@
-// Maps that the tests share.
+// The maps, directions and small helpers that the tests share.
 import ./city { BlockId, City }
+import ./coverage { Status }
 import ./map_file
+import ./plan
+import ./report
 import ./words
 
 pub const riverside_bytes: [u8] = embed "../examples/riverside.map"
+const sample_bytes: [u8] = embed "../examples/riverside.txt"
 
 pub fn town_of(text: Str) -> City {
   map_file.parse(text) catch e { panic("{e}") }
 }
 
 pub fn riverside() -> City { town_of(riverside_bytes.utf8_lossy()) }
+
+pub fn sample_directions() -> Text { sample_bytes.utf8_lossy() }
+
+// The lines that most tests on the riverside map begin with.
+pub const started = "Team West\nStart at Alder and First facing east.\n"
 
 // Main has a crescent that meets it twice, a street that ends in a loop, and awkward names. It
 // becomes Broadway at its east end, which leads to a ring road.
@@ -71,4 +80,21 @@ pub fn grid_map(easts: [Int], norths: [Int]) -> Text {
   }
 
   text
+}
+
+pub fn pages_of(town: City, text: Str) -> List<Text> {
+  report.pages(town, plan.teams_of(town, text))
+}
+
+// Returns how many blocks are counted once, missed and counted twice.
+pub fn totals_of(statuses: [Status]) -> List<Int> {
+  Status.all.map(status => statuses.count(other => other == status))
+}
+
+// These two are for directions on the riverside map.
+pub fn first_page(text: Str) -> Text { pages_of(riverside(), text)[0] }
+
+pub fn totals(text: Str) -> List<Int> {
+  town = riverside()
+  totals_of(coverage.statuses(town.blocks.size, plan.teams_of(town, text)))
 }

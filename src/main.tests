@@ -5,12 +5,12 @@ import unix { FakeTerminal }
 import ./fixtures
 
 const quit = "\x11"
-const started = "Team West\nStart at Alder and First facing east."
+const walks: Text = fixtures.started.trim_end()
 
 fn disk_with_files() -> FakeDisk {
   var disk = FakeDisk.new()
   disk.files["town.map"] = fixtures.riverside_bytes
-  disk.files["walks.txt"] = copy started.bytes
+  disk.files["walks.txt"] = copy walks.bytes
   disk
 }
 
@@ -57,7 +57,7 @@ test "Ctrl-Z on the help page or the report does nothing" {
   Stdin.after(2s, "y")  // The page is still up, so this isn't typed.
   Stdin.after(2500ms, "\x1b")
   Stdin.after(3s, "z{quit}")
-  expect main() == 0 and Fs.files["walks.txt"] == "{started}xz".bytes
+  expect main() == 0 and Fs.files["walks.txt"] == "{walks}xz".bytes
   expect not was_suspended()
 }
 
@@ -97,7 +97,7 @@ test "what was typed is saved however the editor ends" {
   }
 
   _ = main()
-  expect Fs.files["walks.txt"] == "{started} Turn around.".bytes
+  expect Fs.files["walks.txt"] == "{walks} Turn around.".bytes
 }
 
 test "a new file starts with a heading for each area" {
@@ -118,7 +118,7 @@ test "directions that can't be saved are printed at the end" {
   Stdin.after(1s, " Turn around.")
   Stdin.after(3s, quit)
   expect main() == 1 and was_logged("can't save the directions")
-  expect Stdout.out.contains("Not saved") and Stdout.out.ends_with("{started} Turn around.\n")
+  expect Stdout.out.contains("Not saved") and Stdout.out.ends_with("{walks} Turn around.\n")
 }
 
 test "Ctrl-P prints what's on the screen" {

@@ -1,11 +1,7 @@
 import random
 import ./city { City }
 import ./desk { Desk }
-import ./fixtures { riverside, town_of }
-import ./plan
-import ./report
-
-const sample: [u8] = embed "../examples/riverside.txt"
+import ./fixtures { pages_of, riverside, sample_directions, town_of }
 
 // Presses F2 on a wide screen, resizes it, and returns the rows inside the report's frame.
 fn report_rows(town: City, text: Str, size: (Int, Int)) -> List<Text> {
@@ -18,7 +14,7 @@ fn report_rows(town: City, text: Str, size: (Int, Int)) -> List<Text> {
 }
 
 test "at 80 columns, the report has each distance beside its sentence" {
-  rows = report_rows(riverside(), sample.utf8_lossy(), (80, 24))
+  rows = report_rows(riverside(), sample_directions(), (80, 24))
   expect rows.any(row => row.starts_with("  2. Continue to First.") and row.ends_with(" 240 m"))
   expect rows.any(row => row.contains("just passing through.") and row.ends_with(" 100 m"))
 }
@@ -51,7 +47,7 @@ test "at any width, the report is all there and no distance is parted from its u
     text += "\nTurn around to {goal} ({scrap.repeat(rng.below(90))}z)."
   }
 
-  printed = report.pages(town, plan.teams_of(town, text)).join("").lines().map(line => "{line}")
+  printed = pages_of(town, text).join("").lines().map(line => "{line}")
   for columns in [rng.between(20, 59), rng.between(60, 79), 80, rng.between(81, 120)] {
     rows = report_rows(town, text, (columns, 300))
     expect rows.join("").replace(" ", "") == printed.join("").replace(" ", "").replace("\x01", "?")

@@ -1,24 +1,9 @@
-import ./coverage { Status }
 import ./explain
-import ./fixtures { riverside, town_of }
+import ./fixtures { first_page, riverside, started, totals, town_of }
 import ./plan { Team }
-import ./report
 import ./walker { Move }
 
-const started = "Team West\nStart at Alder and First facing east.\n"
-
 fn west(text: Str) -> Team { plan.teams_of(riverside(), started + text)[0] }
-
-fn page_of(text: Str) -> Text {
-  town = riverside()
-  report.pages(town, plan.teams_of(town, text))[0]
-}
-
-// Returns how many blocks are counted once, missed and counted twice.
-fn totals(text: Str) -> List<Int> {
-  statuses = coverage.statuses(29, plan.teams_of(riverside(), text))
-  Status.all.map(status => statuses.count(other => other == status))
-}
 
 // Returns the number of the sentence that stops West's trace, and why.
 fn stop(text: Str) -> (Int, Text)? {
@@ -36,7 +21,7 @@ test "a remark is printed with its sentence" {
     Start at Alder and First facing east (meet by the library).
     Continue to Third (look under the bridge).
     """
-  expect page_of(text.replace("\n", each("\n", "\r\n"))).starts_with("""
+  expect first_page(text.replace("\n", each("\n", "\r\n"))).starts_with("""
     Team West
 
       1. Start at Alder and First facing east (meet by the library).
@@ -51,7 +36,7 @@ test "a remark's periods don't end its sentence, and the end of the line does" {
   text = started
     + "Continue to Third (It's dark here. Bring a light, stay together, and look in every doorway.). "
     + "Turn left on Third and continue to Birch (both sides){each("", " ", "\r\n")}"
-  expect page_of(text).contains("""
+  expect first_page(text).contains("""
       2. Continue to Third (It's dark here. Bring a light, stay together,
          and look in every doorway.).                                         240 m
       3. Turn left on Third and continue to Birch (both sides)                100 m
@@ -64,7 +49,7 @@ test "a remark's periods don't end its sentence, and the end of the line does" {
 test "a stretch that's passed through may have a remark" {
   mark = each(", just passing through", " (passing through)")
   text = "{started}Continue to Third{mark} (stay on the lit side)."
-  expect page_of(text).contains("Counting 0 m, passing through 240 m.")
+  expect first_page(text).contains("Counting 0 m, passing through 240 m.")
   expect totals(text) == [0, 29, 0]
 }
 
@@ -78,7 +63,7 @@ test "a sentence with a remark is refused for the same reason as without" {
 test "a turn with a remark leads on to the next sentence" {
   text =
     "Continue to Third.\nTurn left on Third (by the church).{each("\n", " ")}Continue to Birch."
-  expect stop(text) is none and page_of(started + text).contains("Counting 340 m")
+  expect stop(text) is none and first_page(started + text).contains("Counting 340 m")
 }
 
 test "other parentheses are read as if they were spaces" {
@@ -131,7 +116,7 @@ test "a remark may follow a name's own period or parentheses" {
 }
 
 test "a sentence is carried on past a remark's period as it would be without the remark" {
-  expect page_of("{started}Continue to Third (it's dark). Just passing through.")
+  expect first_page("{started}Continue to Third (it's dark). Just passing through.")
     .contains("Counting 0 m, passing through 240 m.")
 }
 
@@ -143,7 +128,7 @@ test "a whole direction in a remark stops the trace at the remark's sentence" {
   )
   text = "Continue to Third ({remark}). Turn around."
   expect stop(text) == (2, "Put directions outside the parentheses. A remark isn't traced.")
-  expect page_of(started + text).contains("sentence 2 of 3:\n  Continue to Third ({remark}).\n")
+  expect first_page(started + text).contains("sentence 2 of 3:\n  Continue to Third ({remark}).\n")
   expect totals(started + text) == [0, 29, 0]
 }
 
@@ -181,7 +166,7 @@ test "a direction with other words is advice, however it's punctuated" {
     `Note: The sign says "Turn around".`,
   )
   expect stop(line + then_north) is none
-  expect page_of(started + line + then_north).contains("Counting 100 m")
+  expect first_page(started + line + then_north).contains("Counting 100 m")
 }
 
 test "a remark that may or may not be that mark stops a sentence that would count" {
@@ -221,11 +206,11 @@ test "a remark that begins with the mark, or follows it, counts nothing" {
   )
   text = "Continue to Third{ending}."
   expect stop(text) is none
-  expect page_of(started + text).contains("Counting 0 m, passing through 240 m.")
+  expect first_page(started + text).contains("Counting 0 m, passing through 240 m.")
 }
 
 test "one of the mark's words is only advice" {
-  expect page_of("{started}Continue to Third (watch for passing trucks).")
+  expect first_page("{started}Continue to Third (watch for passing trucks).")
     .contains("Counting 240 m")
 }
 
@@ -235,8 +220,8 @@ test "the mark stops a sentence that walks nothing" {
     ("facing east (just passing through).\nTurn left on First.", 1),
   )
   whole = "Team West\nStart at Alder and First {text}\nContinue to Cedar."
-  expect page_of(whole).contains("They stop at sentence {number} of 3")
-  expect page_of(whole).contains("belongs on a sentence that walks somewhere")
+  expect first_page(whole).contains("They stop at sentence {number} of 3")
+  expect first_page(whole).contains("belongs on a sentence that walks somewhere")
   expect totals(whole) == [0, 29, 0]
 }
 

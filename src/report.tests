@@ -1,11 +1,7 @@
-import ./fixtures { oddville, riverside, town_of }
-
-const sample: [u8] = embed "../examples/riverside.txt"
-
-fn pages_of(town: City, text: Str) -> List<Text> { pages(town, plan.teams_of(town, text)) }
+import ./fixtures { oddville, pages_of, riverside, sample_directions, town_of }
 
 test "a team's page has its distances and its area's missed blocks" {
-  expect pages_of(riverside(), sample.utf8_lossy())[0] == """
+  expect pages_of(riverside(), sample_directions())[0] == """
     Team West
 
       1. Start at Alder and Third facing west.
@@ -31,7 +27,7 @@ test "a team's page has its distances and its area's missed blocks" {
 
 test "the last page lists every block once, and says who counts one twice" {
   town = riverside()
-  summary = pages_of(town, sample.utf8_lossy())[2]
+  summary = pages_of(town, sample_directions())[2]
   for id: BlockId, _ in town.blocks { expect summary.count("  {town.block_name(id)},") == 1 }
 
   // West counts 13 blocks and East 7, and they have one in common.
@@ -78,7 +74,7 @@ test "a file can't send escape codes to the terminal or the printer" {
 
 test "the printout is every page, each on a new sheet" {
   town = riverside()
-  teams = plan.teams_of(town, sample.utf8_lossy())
+  teams = plan.teams_of(town, sample_directions())
   expect printout(town, teams).split_text("\u{c}\n").map(page => "{page}") == pages(town, teams)
 }
 

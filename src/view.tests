@@ -3,7 +3,9 @@ import ./fixtures { riverside }
 import ./plan
 
 const up = "\x1b[A"
-const started = "Team West\nStart at Alder and First facing south.\n\n"
+
+// Alder is on this walker's left.
+const facing_south = "Team West\nStart at Alder and First facing south.\n\n"
 
 fn wide_desk(text: Str) -> Desk { Desk.new(riverside(), text, (120, 30)) }
 
@@ -12,14 +14,14 @@ fn underlined_text(frame: Frame) -> Text {
 }
 
 test "a typed sentence is traced and measured" {
-  var desk = wide_desk(started)
+  var desk = wide_desk(facing_south)
   screen = desk.screen_after("turn left on Alder and continue to Fifth\r")
   expect screen.contains("480 m")
     and screen.contains("Team West is at Alder and Fifth, facing east.")
 }
 
 test "Tab takes a suggestion, Shift-Tab skips one, and Ctrl-Z and Ctrl-R undo and redo" {
-  var desk = wide_desk(started)
+  var desk = wide_desk(facing_south)
   expect ui.highlighted_text(desk.frame_after("\t\t\t\x1b[Z")).words().list() == ["↓", "Third"]
   desk.press("\t")
   expect desk.state.text().ends_with("\nTurn left on Alder and continue to Third\n")
@@ -30,7 +32,7 @@ test "Tab takes a suggestion, Shift-Tab skips one, and Ctrl-Z and Ctrl-R undo an
 }
 
 test "nothing is suggested inside a word" {
-  var desk = wide_desk(started)
+  var desk = wide_desk(facing_south)
   expect desk.screen_after("Turn left on Alder\x1b[D").contains("No suggestions")
 }
 
@@ -57,21 +59,21 @@ test "a remark is still known when the text above its team changes" {
 }
 
 test "the walker is wherever the caret is" {
-  var desk = wide_desk("{started}Turn left on Alder.\nContinue to Second.\nContinue to Third.")
+  var desk = wide_desk("{facing_south}Turn left on Alder.\nContinue to Second.\nContinue to Third.")
   expect desk.screen().contains("at Alder and Third")
   expect desk.screen_after(up).contains("at Alder and Second")
   expect desk.screen_after("\x01").contains("at Alder and First, facing east")
 }
 
 test "a half-typed sentence isn't an error until it can't work" {
-  var desk = wide_desk(started)
+  var desk = wide_desk(facing_south)
   expect not desk.screen_after("Turn left on Al").contains("stops")
   expect desk.screen_after("\x15Turn right on Alder")
     .contains("stops at sentence 2. Alder doesn't go right here. It goes left (east).")
 }
 
 test "Ctrl-G goes to a sentence that stops a trace" {
-  var desk = wide_desk("{started}Team East\nTurn around.\n")
+  var desk = wide_desk("{facing_south}Team East\nTurn around.\n")
   expect desk.screen_after("\x07").contains("Team East stops at sentence 1.")
   expect desk.screen_after(up).contains("It stops further on")
 }
@@ -81,30 +83,31 @@ test "a direction in a note or a heading is shown like any other stop" {
     ("Note: Dark. Turn around.", "Note: Dark. Turn around.", "Team West stops at sentence 2."),
     ("Team East. Turn around.", "Turn around.", "Team East stops at sentence 1."),
   )
-  var desk = wide_desk("{started}{line}\nTurn left on Alder.")
+  var desk = wide_desk("{facing_south}{line}\nTurn left on Alder.")
   frame = desk.frame_after("\x1b[1;5H\x07")
-  expect desk.state.caret() == started.size + line.size
+  expect desk.state.caret() == facing_south.size + line.size
   expect frame.text().contains("1 team stopped") and frame.text().contains(stop)
   expect frame.text().contains("Put directions on a line of their own.")
   expect underlined_text(frame) == marked
 }
 
 test "long directions scroll to keep the caret in view" {
-  var desk = wide_desk("{started}{"Note: on\n".repeat(100)}Note: last")
+  var desk = wide_desk("{facing_south}{"Note: on\n".repeat(100)}Note: last")
   expect desk.screen().contains("Note: last")
   expect desk.screen_after("\x1b[1;5H").contains("Start at Alder")
 }
 
 test "F1 and F2 open pages, in which typing changes nothing" {
-  var desk = wide_desk(started)
+  var desk = wide_desk(facing_south)
   expect desk.screen_after("\x1bOPxyz").contains("just passing through")
-  expect desk.screen_after("\x1b").contains("Missed in West: 17") and desk.state.text() == started
+  expect desk.screen_after("\x1b").contains("Missed in West: 17")
+    and desk.state.text() == facing_south
   expect desk.screen_after("\x1bOQ").contains("Missed blocks in area West: 17")
   expect desk.screen_after("\x1b[F").contains("Blocks counted once: 0")
 }
 
 test "the help page shows how to keep left or right, on a screen of 80 by 24" {
-  var desk = Desk.new(riverside(), started, (80, 24))
+  var desk = Desk.new(riverside(), facing_south, (80, 24))
   expect desk.screen_after("\x1bOP")
     .lines()
     .any(
@@ -115,13 +118,13 @@ test "the help page shows how to keep left or right, on a screen of 80 by 24" {
 }
 
 test "the help page shows a remark, on a screen of 80 by 24" {
-  var desk = Desk.new(riverside(), started, (80, 24))
+  var desk = Desk.new(riverside(), facing_south, (80, 24))
   expect desk.screen_after("\x1bOP")
     .contains("Continue to Third (look under the bridge).   a remark")
 }
 
 test "the totals follow each key" {
-  var desk = wide_desk(started)
+  var desk = wide_desk(facing_south)
   expect desk.screen_after("Turn left on Alder to Third")
     .contains("2 once  ┄┄ 27 missed  ══ 0 twice")
   expect desk.screen_after(". Turn around to Second").contains("1 once  ┄┄ 27 missed  ══ 1 twice")
@@ -129,12 +132,12 @@ test "the totals follow each key" {
 }
 
 test "a line's distance is that of all its sentences" {
-  var desk = wide_desk("{started}Turn left on Alder to Second. Continue to Fourth.\n")
+  var desk = wide_desk("{facing_south}Turn left on Alder to Second. Continue to Fourth.\n")
   expect desk.screen().contains(" 360 m│")
 }
 
 test "the first missed blocks are named, and the rest are counted" {
-  var desk = wide_desk("{started}Turn left on Alder to Second.")
+  var desk = wide_desk("{facing_south}Turn left on Alder to Second.")
   (_, some(panel)) = desk.screen().cut_text("Missed in West: 16 ") else panic("there's no list")
   expect panel.lines()[1..6].map(line => "{line.split_text("│").list()[3].trim()}") == [
     "Alder from Second to Third",
@@ -185,7 +188,7 @@ test "after any keys, at any size, the coverage is that of the text" (
   columns: u8,
   rows: u8,
 ) {
-  var desk = Desk.new(riverside(), started, (columns % 100, rows % 30))
+  var desk = Desk.new(riverside(), facing_south, (columns % 100, rows % 30))
   for pick in picks {
     desk.press(some_keys[pick % some_keys.size])
     teams = plan.teams_of(desk.state.town.value, desk.state.text())
