@@ -1,11 +1,8 @@
 // Presses F4 in an editor of 80 by 24.
 import ./desk { Desk }
 import ./fixtures { riverside, sample_directions, town_of, trident }
+import ./keyboard { ctrl_r, ctrl_z, escape, f1, f2, f4, left }
 import ./walker { Purpose }
-
-const f4 = "\x1bOS"
-const undo = "\x1a"
-const redo = "\x12"
 
 // Presses F4 with the caret in front of these words.
 fn Desk.finish_at(edit self, words: Str) -> Text {
@@ -37,9 +34,9 @@ test "the sample's West is finished below its note, as one step to undo" {
   expect not text[west.size..caret].contains("Start at")
 
   desk.expect_nothing_at("to First.", "this team has no missed blocks")
-  desk.press(undo)
+  desk.press(ctrl_z)
   expect desk.state.text() == sample and desk.totals() == [18, 10, 1]
-  desk.press(redo)
+  desk.press(ctrl_r)
   expect desk.state.text() == text and desk.totals() == [22, 6, 1]
 }
 
@@ -134,7 +131,7 @@ test "the whole summary can be read, until the next key" {
     "Added 6 blocks, counting 60,000,200 m and passing through 30,000,100 m. Added a start. "
       + "Left 1 block missed, which no sentence can count."
   )
-  expect not desk.words_after("\x1b[D").contains("Added")
+  expect not desk.words_after(left).contains("Added")
 }
 
 test "new lines go after the last that isn't blank, and end as it does" {
@@ -159,19 +156,19 @@ test "undoing F4 takes none of the typing on either side of it" {
   var desk = Desk.new(riverside(), "Team We")
   desk.press("st{f4}")
   text = desk.state.text()
-  desk.press("x{undo}")
+  desk.press("x{ctrl_z}")
   expect desk.state.text() == text and text.contains("Start at")
-  desk.press(undo)
+  desk.press(ctrl_z)
   expect desk.state.text() == "Team West"
 }
 
 test "F4 is in the line of keys and on the help page, and does nothing on a page" {
   var desk = Desk.new(riverside(), "Team West")
   expect desk.words_after("").ends_with("F4 finish ^G next stop ^Z undo ^P print ^Q quit")
-  expect desk.words_after("\x1bOP").contains("F4 finish this team's walk")
-  for key in ["\x1bOP", "\x1bOQ"] {
+  expect desk.words_after(f1).contains("F4 finish this team's walk")
+  for key in [f1, f2] {
     page = desk.words_after(key)
     expect desk.words_after(f4) == page and desk.state.text() == "Team West"
-    desk.press("\x1b")
+    desk.press(escape)
   }
 }

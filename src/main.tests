@@ -3,8 +3,8 @@ import sockets { FakeSignals }
 import system { FakeDisk, FakeEnv, FakeLog, FakeStdin, FakeStdout }
 import unix { FakeTerminal }
 import ./fixtures
+import ./keyboard { ctrl_c, ctrl_p, ctrl_q, ctrl_z, escape, f1, f2 }
 
-const quit = "\x11"
 const walks: Text = fixtures.started.trim_end()
 
 fn disk_with_files() -> FakeDisk {
@@ -31,14 +31,14 @@ fn was_suspended() -> Bool {
 test "Ctrl-Q quits, and the terminal is put back" {
   // If the key were lost, the program would rightly keep running.
   run_as_written()
-  Stdin.after(2s, quit)
+  Stdin.after(2s, ctrl_q)
   expect main() == 0 and Terminal.mode is :normal
   expect Stdout.out.contains("Team West")
 }
 
 test "Ctrl-C isn't a success" {
   run_as_written()
-  Stdin.after(1s, "\x03")
+  Stdin.after(1s, ctrl_c)
   expect main() == 130
 }
 
@@ -52,17 +52,17 @@ test "the terminal is put back after SIGTERM" {
 test "Ctrl-Z on the help page or the report does nothing" {
   run_as_written()
   Stdin.after(500ms, "x")
-  Stdin.after(1s, each("\x1bOP", "\x1bOQ"))
-  Stdin.after(1500ms, "\x1a")
+  Stdin.after(1s, each(f1, f2))
+  Stdin.after(1500ms, ctrl_z)
   Stdin.after(2s, "y")  // The page is still up, so this isn't typed.
-  Stdin.after(2500ms, "\x1b")
-  Stdin.after(3s, "z{quit}")
+  Stdin.after(2500ms, escape)
+  Stdin.after(3s, "z{ctrl_q}")
   expect main() == 0 and Fs.files["walks.txt"] == "{walks}xz".bytes
   expect not was_suspended()
 }
 
 // These open and close the pages, and leave the editor with or without something to undo.
-const ways_around = ["\x1bOP", "\x1bOQ", "\x1b", "x", "\x1a", "\x10"]
+const ways_around = [f1, f2, escape, "x", ctrl_z, ctrl_p]
 
 test "no control key but Ctrl-C and Ctrl-Q leaves the program, on any screen of any size" {
   run_as_written()
@@ -71,9 +71,9 @@ test "no control key but Ctrl-C and Ctrl-Q leaves the program, on any screen of 
   Stdin.after(2s, each(ways_around))
 
   // Ctrl-Z comes first too, before another key has given it something to undo.
-  keys = List.filled_by(32, code => u8(code)).filter(key => key != '\x03' and key != '\x11')
-  for at, key in ['\x1a'] + keys { Stdin.after(3s + 200ms * at, "{Char(key)}") }
-  Stdin.after(20s, "\x03")
+  keys = List.filled_by(32, code => u8(code)).filter(key => key != ctrl_c[0] and key != ctrl_q[0])
+  for at, key in [ctrl_z[0]] + keys { Stdin.after(3s + 200ms * at, "{Char(key)}") }
+  Stdin.after(20s, ctrl_c)
   expect main() == 130 and not was_suspended()
 }
 
@@ -91,8 +91,8 @@ test "what was typed is saved however the editor ends" {
   run_as_written()
   Stdin.after(500ms, " Turn around.")
   match each(0..3) {
-    0 => Stdin.after(1s, quit)
-    1 => Stdin.after(1s, "\x03")
+    0 => Stdin.after(1s, ctrl_q)
+    1 => Stdin.after(1s, ctrl_c)
     else => Signals.after(1s, :hup)
   }
 
@@ -103,7 +103,7 @@ test "what was typed is saved however the editor ends" {
 test "a new file starts with a heading for each area" {
   run_as_written()
   _ = Fs.files.swap_remove("walks.txt")
-  Stdin.after(1s, "Note: hi{quit}")
+  Stdin.after(1s, "Note: hi{ctrl_q}")
   expect main() == 0 and Fs.files["walks.txt"] == "Team West\nNote: hi\n\nTeam East\n\n"
 }
 
@@ -116,15 +116,15 @@ test "directions that can't be saved are printed at the end" {
   run_as_written()
   Fs.free_bytes = 0
   Stdin.after(1s, " Turn around.")
-  Stdin.after(3s, quit)
+  Stdin.after(3s, ctrl_q)
   expect main() == 1 and was_logged("can't save the directions")
   expect Stdout.out.contains("Not saved") and Stdout.out.ends_with("{walks} Turn around.\n")
 }
 
 test "Ctrl-P prints what's on the screen" {
   run_as_written()
-  Stdin.after(500ms, " Continue to Fifth.\x10")
-  Stdin.after(1s, quit)
+  Stdin.after(500ms, " Continue to Fifth.{ctrl_p}")
+  Stdin.after(1s, ctrl_q)
   expect main() == 0 and Stdout.out.contains("Printed to")
   expect Fs.files["printout.txt"].contains("Counting 480 m")
 }
@@ -145,8 +145,8 @@ test "the printout never replaces an input" {
 test "the printout doesn't take the place of directions that aren't saved yet" {
   run_as_written()
   Env.arguments = ["town.map", each("printout.txt", "./printout.txt")]
-  Stdin.after(500ms, "Note: hi\x10")
-  Stdin.after(1s, quit)
+  Stdin.after(500ms, "Note: hi{ctrl_p}")
+  Stdin.after(1s, ctrl_q)
   expect main() == 0 and Stdout.out.contains("can't print over")
   expect Fs.files["printout.txt"] == "Team West\nNote: hi\n\nTeam East\n\n"
 }

@@ -2,11 +2,12 @@ import random
 import ./city { City }
 import ./desk { Desk }
 import ./fixtures { pages_of, riverside, sample_directions, town_of }
+import ./keyboard { f2 }
 
 // Presses F2 on a wide screen, resizes it, and returns the rows inside the report's frame.
 fn report_rows(town: City, text: Str, size: (Int, Int)) -> List<Text> {
   var desk = Desk.new(town, text, (200, 24))
-  desk.press("\x1bOQ")
+  desk.press(f2)
   desk.session.resize(size)
   desk.screen()
     .lines()

@@ -5,6 +5,7 @@ import server/scenarios {
   HostProcess, becomes_true, read_file, remove_file, start_command, write_file,
 }
 import ./fixtures
+import ./keyboard { ctrl_o, ctrl_q, ctrl_s, f4 }
 import ./main
 
 fn with_files(scene: fn()) {
@@ -45,7 +46,7 @@ test "what F4 writes is saved with no other key" with scenarios {
   with_files(() => {
     write_file("walks.txt", "Team West")
     editor = start_editor()
-    editor.type_text("\x1bOS")
+    editor.type_text(f4)
     _ = tasks.sleep(3s)
     editor.signal(:kill)
     expect read_file("walks.txt") is some(text) and text.starts_with("Team West\nStart at ")
@@ -57,7 +58,7 @@ test "a file with CR LF is saved with LF once it's changed, and not before" with
   with_files(() => {
     write_file("walks.txt", "Team West\r\nNote:\r\n")
     editor = start_editor()
-    editor.type_text("{keys}\x11")
+    editor.type_text("{keys}{ctrl_q}")
     expect editor.wait_for_exit(5s) == 0 and read_file("walks.txt") == saved
   })
 }
@@ -67,7 +68,7 @@ test "F4's summary doesn't hide that its sentences weren't saved" with scenarios
     write_file("walks.txt", "Team West")
     editor = start_editor()
     write_file("walks.txt", "Theirs")
-    editor.type_text("\x1bOS")
+    editor.type_text(f4)
     expect comes_to_show(editor, "Not saved") and comes_to_show(editor, "Added 17 blocks")
     editor.signal(:kill)
   })
@@ -77,14 +78,14 @@ test "two editors don't overwrite each other unless they're told to" with scenar
   with_files(() => {
     first = start_editor()
     second = start_editor()
-    first.type_text(" one\x13")
+    first.type_text(" one{ctrl_s}")
     second.type_text(" two")
     expect comes_to_show(second, "Not saved: another program has changed the file")
     expect read_file("walks.txt") == "Note: one"
 
-    second.type_text("\x0f\x11")
+    second.type_text("{ctrl_o}{ctrl_q}")
     expect second.wait_for_exit(5s) == 0
-    first.type_text("\x11")
+    first.type_text(ctrl_q)
     expect first.wait_for_exit(5s) == 1 and first.terminal_output().contains("Note: one\r\n")
     expect read_file("walks.txt") == "Note: two"
   })
@@ -96,7 +97,7 @@ test "a file that's removed after the last save is written again" with scenarios
     editor.type_text(" kept")
     _ = tasks.sleep(3s)
     remove_file("walks.txt")
-    editor.type_text("\x13\x11")
+    editor.type_text("{ctrl_s}{ctrl_q}")
     expect editor.wait_for_exit(5s) == 0 and read_file("walks.txt") == "Note: kept"
   })
 }
@@ -108,7 +109,7 @@ test "a file that's emptied after the last save doesn't take the text with it" w
     _ = tasks.sleep(3s)
     write_file("walks.txt", "")
     expect comes_to_show(editor, "Not saved: another program has changed the file")
-    editor.type_text("\x11")
+    editor.type_text(ctrl_q)
     expect editor.wait_for_exit(5s) == 1 and comes_to_show(editor, "Note: kept")
   })
 }
@@ -127,7 +128,7 @@ test "whatever happens to the file, the editor ends with its text saved or print
           (text, is_used) = (text + "x", true)
         }
         :ctrl_s => {
-          editor.type_text("\x13")
+          editor.type_text(ctrl_s)
           is_used = true
         }
         :pause => _ = tasks.sleep(3s)
@@ -144,7 +145,7 @@ test "whatever happens to the file, the editor ends with its text saved or print
       _ = tasks.sleep(130ms)
     }
 
-    editor.type_text("\x11")
+    editor.type_text(ctrl_q)
     ending = (editor.wait_for_exit(5s), read_file("walks.txt"))
     if not is_used {
       expect ending == (0, file)

@@ -1,8 +1,10 @@
 import ./desk { Desk }
 import ./fixtures { riverside }
+import ./keyboard {
+  backspace, ctrl_a, ctrl_g, ctrl_home, ctrl_k, ctrl_r, ctrl_u, ctrl_y, ctrl_z, delete, down, end,
+  enter, escape, f1, f2, f3, left, page_up, paste, right, shift_tab, tab, up,
+}
 import ./plan
-
-const up = "\x1b[A"
 
 // Alder is on this walker's left.
 const facing_south = "Team West\nStart at Alder and First facing south.\n\n"
@@ -15,25 +17,26 @@ fn underlined_text(frame: Frame) -> Text {
 
 test "a typed sentence is traced and measured" {
   var desk = wide_desk(facing_south)
-  screen = desk.screen_after("turn left on Alder and continue to Fifth\r")
+  screen = desk.screen_after("turn left on Alder and continue to Fifth{enter}")
   expect screen.contains("480 m")
     and screen.contains("Team West is at Alder and Fifth, facing east.")
 }
 
 test "Tab takes a suggestion, Shift-Tab skips one, and Ctrl-Z and Ctrl-R undo and redo" {
   var desk = wide_desk(facing_south)
-  expect ui.highlighted_text(desk.frame_after("\t\t\t\x1b[Z")).words().list() == ["↓", "Third"]
-  desk.press("\t")
+  expect ui.highlighted_text(desk.frame_after("{tab}{tab}{tab}{shift_tab}")).words().list()
+    == ["↓", "Third"]
+  desk.press(tab)
   expect desk.state.text().ends_with("\nTurn left on Alder and continue to Third\n")
-  desk.press("\x1a")
+  desk.press(ctrl_z)
   expect desk.state.text().ends_with("continue to \n") and not desk.state.statuses.value.has(:once)
-  desk.press("\x12")
+  desk.press(ctrl_r)
   expect desk.state.statuses.value.count(status => status == :once) == 2
 }
 
 test "nothing is suggested inside a word" {
   var desk = wide_desk(facing_south)
-  expect desk.screen_after("Turn left on Alder\x1b[D").contains("No suggestions")
+  expect desk.screen_after("Turn left on Alder{left}").contains("No suggestions")
 }
 
 test "inside a remark nothing is suggested, and the walk is drawn through its sentence" {
@@ -44,7 +47,7 @@ test "inside a remark nothing is suggested, and the walk is drawn through its se
   var desk = wide_desk(text)
   for offset in before.size..=before.size + remark.size {
     desk.state.move_caret(offset)
-    screen = desk.screen_after("\t")
+    screen = desk.screen_after(tab)
     expect screen.contains("No suggestions") and desk.state.text() == text
     expect screen.contains("Team West is at Alder and Third, facing east.")
   }
@@ -55,26 +58,26 @@ test "a remark is still known when the text above its team changes" {
   desk.press(" at night")
   desk.state.move_caret(desk.state.text().size - " by the library).".size)
   expect desk.screen().contains("No suggestions")
-  expect desk.screen_after("\x1b[D").contains("facing north")
+  expect desk.screen_after(left).contains("facing north")
 }
 
 test "the walker is wherever the caret is" {
   var desk = wide_desk("{facing_south}Turn left on Alder.\nContinue to Second.\nContinue to Third.")
   expect desk.screen().contains("at Alder and Third")
   expect desk.screen_after(up).contains("at Alder and Second")
-  expect desk.screen_after("\x01").contains("at Alder and First, facing east")
+  expect desk.screen_after(ctrl_a).contains("at Alder and First, facing east")
 }
 
 test "a half-typed sentence isn't an error until it can't work" {
   var desk = wide_desk(facing_south)
   expect not desk.screen_after("Turn left on Al").contains("stops")
-  expect desk.screen_after("\x15Turn right on Alder")
+  expect desk.screen_after("{ctrl_u}Turn right on Alder")
     .contains("stops at sentence 2. Alder doesn't go right here. It goes left (east).")
 }
 
 test "Ctrl-G goes to a sentence that stops a trace" {
   var desk = wide_desk("{facing_south}Team East\nTurn around.\n")
-  expect desk.screen_after("\x07").contains("Team East stops at sentence 1.")
+  expect desk.screen_after(ctrl_g).contains("Team East stops at sentence 1.")
   expect desk.screen_after(up).contains("It stops further on")
 }
 
@@ -84,7 +87,7 @@ test "a direction in a note or a heading is shown like any other stop" {
     ("Team East. Turn around.", "Turn around.", "Team East stops at sentence 1."),
   )
   var desk = wide_desk("{facing_south}{line}\nTurn left on Alder.")
-  frame = desk.frame_after("\x1b[1;5H\x07")
+  frame = desk.frame_after("{ctrl_home}{ctrl_g}")
   expect desk.state.caret() == facing_south.size + line.size
   expect frame.text().contains("1 team stopped") and frame.text().contains(stop)
   expect frame.text().contains("Put directions on a line of their own.")
@@ -94,21 +97,21 @@ test "a direction in a note or a heading is shown like any other stop" {
 test "long directions scroll to keep the caret in view" {
   var desk = wide_desk("{facing_south}{"Note: on\n".repeat(100)}Note: last")
   expect desk.screen().contains("Note: last")
-  expect desk.screen_after("\x1b[1;5H").contains("Start at Alder")
+  expect desk.screen_after(ctrl_home).contains("Start at Alder")
 }
 
 test "F1 and F2 open pages, in which typing changes nothing" {
   var desk = wide_desk(facing_south)
-  expect desk.screen_after("\x1bOPxyz").contains("just passing through")
-  expect desk.screen_after("\x1b").contains("Missed in West: 17")
+  expect desk.screen_after("{f1}xyz").contains("just passing through")
+  expect desk.screen_after(escape).contains("Missed in West: 17")
     and desk.state.text() == facing_south
-  expect desk.screen_after("\x1bOQ").contains("Missed blocks in area West: 17")
-  expect desk.screen_after("\x1b[F").contains("Blocks counted once: 0")
+  expect desk.screen_after(f2).contains("Missed blocks in area West: 17")
+  expect desk.screen_after(end).contains("Blocks counted once: 0")
 }
 
 test "the help page shows how to keep left or right, on a screen of 80 by 24" {
   var desk = Desk.new(riverside(), facing_south, (80, 24))
-  expect desk.screen_after("\x1bOP")
+  expect desk.screen_after(f1)
     .lines()
     .any(
       line => line.contains("Keep left on")
@@ -119,8 +122,7 @@ test "the help page shows how to keep left or right, on a screen of 80 by 24" {
 
 test "the help page shows a remark, on a screen of 80 by 24" {
   var desk = Desk.new(riverside(), facing_south, (80, 24))
-  expect desk.screen_after("\x1bOP")
-    .contains("Continue to Third (look under the bridge).   a remark")
+  expect desk.screen_after(f1).contains("Continue to Third (look under the bridge).   a remark")
 }
 
 test "the totals follow each key" {
@@ -128,7 +130,7 @@ test "the totals follow each key" {
   expect desk.screen_after("Turn left on Alder to Third")
     .contains("2 once  ┄┄ 27 missed  ══ 0 twice")
   expect desk.screen_after(". Turn around to Second").contains("1 once  ┄┄ 27 missed  ══ 1 twice")
-  expect desk.screen_after(", j\t").contains("2 once  ┄┄ 27 missed  ══ 0 twice")
+  expect desk.screen_after(", j{tab}").contains("2 once  ┄┄ 27 missed  ══ 0 twice")
 }
 
 test "a line's distance is that of all its sentences" {
@@ -148,25 +150,25 @@ test "the first missed blocks are named, and the rest are counted" {
   ]
 }
 
-const some_keys = [
-  "\t",
-  "\t\t\t",
-  "\x1b[Z",
-  "\r",
-  "\x7f",
-  "\x1b[3~",
+const some_keys: List<Text> = [
+  tab,
+  tab.repeat(3),
+  shift_tab,
+  enter,
+  backspace,
+  delete,
   up,
-  "\x1b[B",
-  "\x1b[C",
-  "\x1b[D",
-  "\x1b[5~",
-  "\x01",
-  "\x07",
-  "\x0b",
-  "\x19",
-  "\x1a",
-  "\x12",
-  "\x1bOR",
+  down,
+  right,
+  left,
+  page_up,
+  ctrl_a,
+  ctrl_g,
+  ctrl_k,
+  ctrl_y,
+  ctrl_z,
+  ctrl_r,
+  f3,
   " ",
   ".",
   ",",
@@ -180,7 +182,7 @@ const some_keys = [
   "Team ",
   "Note",
   "then",
-  "\x1b[200~Turn\taround\r\nTeam East\x1b[201~",
+  paste("Turn\taround\r\nTeam East"),
 ]
 
 test "after any keys, at any size, the coverage is that of the text" (

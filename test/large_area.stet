@@ -1,6 +1,6 @@
 // Times F4 on an area of 1,984 blocks, for a walker at the far corner of a city of 45,300.
 import io
-import ./screen { with_editor }
+import ./screen { f4, with_editor }
 
 fn main() {
   var map = "area A: 12000,10000 15720,13100\n"
@@ -14,7 +14,7 @@ fn main() {
   with_editor((edit editor) => {
     editor.wait_for("Missed in A: 1984")
     pressed = Clock.monotonic()
-    editor.press("\x1bOS")
+    editor.press(f4)
     editor.wait_for("Added 1,984 blocks, counting 218,240 m and passing through 28,600 m.")
     taken = Clock.monotonic() - pressed
     if taken >= 2s { panic("F4 took {taken}") }

@@ -5,6 +5,11 @@ import settings
 import tasks
 import extra/tui
 
+pub const tab = "\t"
+pub const enter = "\r"
+pub const f4 = "\x1bOS"
+const ctrl_q = "\x11"
+
 // `pane` is a terminal emulator, on which the program's output is played.
 pub type Screen { terminal: net.ConnId, pane: tui.Pane }
 
@@ -33,7 +38,7 @@ pub fn with_editor<E>(scene: fn(edit Screen) fails E) {
   terminal = Exec.stream(child, :input) else panic("it has no terminal")
   var screen = Screen { terminal, pane: tui.Pane.new(80, 24, 0) }
   scene(edit screen)
-  screen.press("\x11")
+  screen.press(ctrl_q)
 
   // Read to the end, since it can't end while the terminal's buffer is full.
   while tasks.limit_waits(10s, () => screen.terminal.next()) is not none {}
