@@ -1,6 +1,7 @@
 // The maps, directions and small helpers that the tests share.
 import ./city { BlockId, City }
 import ./coverage { Status }
+import ./explain
 import ./map_file
 import ./plan
 import ./report
@@ -91,10 +92,17 @@ pub fn totals_of(statuses: [Status]) -> List<Int> {
   Status.all.map(status => statuses.count(other => other == status))
 }
 
-// These two are for directions on the riverside map.
+// The rest are for directions on the riverside map.
 pub fn first_page(text: Str) -> Text { pages_of(riverside(), text)[0] }
 
 pub fn totals(text: Str) -> List<Int> {
   town = riverside()
   totals_of(coverage.statuses(town.blocks.size, plan.teams_of(town, text)))
+}
+
+// Returns the number of the sentence that stops West's trace, and why. The text follows `started`.
+pub fn stop(text: Str) -> (Int, Text)? {
+  town = riverside()
+  team = plan.teams_of(town, started + text)[0]
+  (team.walk.legs.size + 1, try explain.why_stopped(town, team))
 }

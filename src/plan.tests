@@ -101,41 +101,6 @@ test "words that could be one sentence or two stop the trace" {
   expect legs.flat_map(leg => leg.steps).map(step => town.blocks[step.block].length) == [length]
 }
 
-test "a note's direction is noticed even if it can't be walked, or could mean two things" {
-  town = fixtures.town_of("""
-    street Road: 0,0 100,0
-    street Nowhere: 100,0 100,100
-    street Road to Nowhere: 0,0 -100,0
-    street Elm Ave.: 0,0 0,100
-    """)
-  (note, is_stopped) = each(
-    ("Start at Nowhere and Elm Ave.", true),
-    ("Turn left on Road to Nowhere.", true),
-    ("Dark. (Then turn around.) Take care.", true),
-    ("Continue to Elm Ave. It's dark.", true),
-    ("Continue to Elm Ave. if the gate is shut.", false),
-    (`"Continue to Elm Ave." if the gate is shut.`, false),
-    ("Continue to Elm Ave. - it's dark.", true),
-    (`"It's dark. Turn around." and wait`, true),
-    ("(Turn around (slowly))!", true),
-    ("Turn left on Road. and look under the bridge.", false),
-    ("If it's shut, turn around.", false),
-  )
-  expect (teams_of(town, "Note: {note}")[0].walk.refusal is not none) == is_stopped
-}
-
-test "a heading's name ends at the period before its first direction" {
-  (heading, name, stop) = each(
-    ("Team St. Mary. Turn around. Turn around.\r", "St. Mary", "Turn around. Turn around."),
-    ("Team West. Night shift. (Turn around)", "West. Night shift", "Turn around)"),
-    ("Team West. - “Turn around!”", "West", "“Turn around!”"),
-    ("Team. Turn around", "", "Turn around"),
-    ("Team Turn Around.", "Turn Around", ""),
-  )
-  team = teams_of(riverside(), "{heading}\n")[0]
-  expect team.name == name and (team.stopping_sentence()?.text else "") == stop
-}
-
 // Returns how far the last sentence walks and why, or none if the trace stops.
 fn last_leg(text: Str) -> (Int, walker.Purpose)? {
   town = parkway()

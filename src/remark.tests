@@ -1,15 +1,6 @@
-import ./explain
-import ./fixtures { first_page, riverside, started, totals, town_of }
-import ./plan { Team }
+import ./fixtures { first_page, riverside, started, stop, totals, town_of }
+import ./plan
 import ./walker { Move }
-
-fn west(text: Str) -> Team { plan.teams_of(riverside(), started + text)[0] }
-
-// Returns the number of the sentence that stops West's trace, and why.
-fn stop(text: Str) -> (Int, Text)? {
-  team = west(text)
-  (team.walk.legs.size + 1, try explain.why_stopped(riverside(), team))
-}
 
 fn moves(town: City, text: Str) -> List<Move> {
   plan.teams_of(town, text)[0].sentences.map(sentence => sentence.move)
@@ -118,55 +109,6 @@ test "a remark may follow a name's own period or parentheses" {
 test "a sentence is carried on past a remark's period as it would be without the remark" {
   expect first_page("{started}Continue to Third (it's dark). Just passing through.")
     .contains("Counting 0 m, passing through 240 m.")
-}
-
-test "a whole direction in a remark stops the trace at the remark's sentence" {
-  remark = each(
-    "It's dark. Turn left on Third and continue to Birch.",
-    "dark. continue to fifth. take care",
-    "then turn around",
-  )
-  text = "Continue to Third ({remark}). Turn around."
-  expect stop(text) == (2, "Put directions outside the parentheses. A remark isn't traced.")
-  expect first_page(started + text).contains("sentence 2 of 3:\n  Continue to Third ({remark}).\n")
-  expect totals(started + text) == [0, 29, 0]
-}
-
-test "a remark may begin as a direction does" {
-  remark = each("Turn around if the gate is shut", "Dark. Keep left of the fence.", "walk to me")
-  expect totals("{started}Continue to Third ({remark}).") == [2, 27, 0]
-}
-
-test "a remark doesn't hide a direction in a note or a heading" {
-  line = each("Note:", "Note: It's dark.", "Team West.")
-  ending = each(".", "", ". Take care.")
-  team = plan.teams_of(riverside(), "{line} Continue to Third (Dark. Look twice){ending}")[0]
-  expect explain.why_stopped(riverside(), team) is some(why) and why.contains("a line of their own")
-  expect stop("Note: Turn around (slowly) if the gate is shut (it often is).") is none
-}
-
-const then_north = "\nTurn left on First and continue to Birch."
-
-test "punctuation doesn't hide a direction in a note or a remark" {
-  line = each(
-    `Note: Greet people with "Good evening." Continue to Third.`,
-    `Note: Greet people with “Good evening.” Continue to Third.`,
-    `Note - Continue to Third.`,
-    `Note: "Continue to Third."`,
-    `Continue to Third (Say "Good evening." Turn around).`,
-    `Continue to Third (It's dark. Turn around!).`,
-  )
-  expect stop(line + then_north) is some((2, why)) and why.starts_with("Put directions")
-  expect totals(started + line + then_north) == [0, 29, 0]
-}
-
-test "a direction with other words is advice, however it's punctuated" {
-  line = each(
-    `Note: Greet people with "Good evening." Turn around if the gate is shut.`,
-    `Note: The sign says "Turn around".`,
-  )
-  expect stop(line + then_north) is none
-  expect first_page(started + line + then_north).contains("Counting 100 m")
 }
 
 test "a remark that may or may not be that mark stops a sentence that would count" {

@@ -77,41 +77,3 @@ test "the printout is every page, each on a new sheet" {
   teams = plan.teams_of(town, sample_directions())
   expect printout(town, teams).split_text("\u{c}\n").map(page => "{page}") == pages(town, teams)
 }
-
-test "a direction in a note stops the trace, and the page says so" {
-  note = each("Note: It's dark. Continue to Third.", "Note: Continue to Third.")
-  [page, summary] = pages_of(riverside(), """
-    Team West
-    Start at Alder and First facing east.
-    {note}
-    Turn left on First and continue to Birch.
-    """)
-    else panic("one team makes two pages")
-  expect page.contains("INCOMPLETE. They stop at sentence 2 of 3:\n  {note}\n")
-  expect page.contains("a line of their own") and summary.contains("Blocks missed: 29\n")
-}
-
-test "a direction in a heading stops the trace, and isn't part of the team's name" {
-  page =
-    pages_of(riverside(), "Team West. Start at Alder and First facing east. Continue to Third.")[0]
-  expect page.starts_with("Team West\n") and page.contains("INCOMPLETE")
-  expect page.contains("a line of their own") and page.contains("Missed blocks in area West: 17\n")
-}
-
-test "a period in a team's name and advice in a note aren't directions" {
-  expect pages_of(riverside(), """
-    Team St. Mary
-    Start at Alder and First facing east.
-    Note: It's dark. Turn around if the gate is shut.
-    Continue to Third.
-    """)[0]
-    .starts_with("""
-      Team St. Mary
-
-        1. Start at Alder and First facing east.
-        2. Note: It's dark. Turn around if the gate is shut.
-        3. Continue to Third.                                                   240 m
-
-      Counting 240 m
-      """)
-}

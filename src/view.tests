@@ -11,10 +11,6 @@ const facing_south = "Team West\nStart at Alder and First facing south.\n\n"
 
 fn wide_desk(text: Str) -> Desk { Desk.new(riverside(), text, (120, 30)) }
 
-fn underlined_text(frame: Frame) -> Text {
-  frame.runs().join([]).filter(run => run.style.underline).map(run => run.text).join("")
-}
-
 test "a typed sentence is traced and measured" {
   var desk = wide_desk(facing_south)
   screen = desk.screen_after("turn left on Alder and continue to Fifth{enter}")
@@ -79,19 +75,6 @@ test "Ctrl-G goes to a sentence that stops a trace" {
   var desk = wide_desk("{facing_south}Team East\nTurn around.\n")
   expect desk.screen_after(ctrl_g).contains("Team East stops at sentence 1.")
   expect desk.screen_after(up).contains("It stops further on")
-}
-
-test "a direction in a note or a heading is shown like any other stop" {
-  (line, marked, stop) = each(
-    ("Note: Dark. Turn around.", "Note: Dark. Turn around.", "Team West stops at sentence 2."),
-    ("Team East. Turn around.", "Turn around.", "Team East stops at sentence 1."),
-  )
-  var desk = wide_desk("{facing_south}{line}\nTurn left on Alder.")
-  frame = desk.frame_after("{ctrl_home}{ctrl_g}")
-  expect desk.state.caret() == facing_south.size + line.size
-  expect frame.text().contains("1 team stopped") and frame.text().contains(stop)
-  expect frame.text().contains("Put directions on a line of their own.")
-  expect underlined_text(frame) == marked
 }
 
 test "long directions scroll to keep the caret in view" {

@@ -1,4 +1,4 @@
-// Presses F4 in an editor of 80 by 24.
+// Presses F4 in an editor of 80 by 24. finish.tests checks its walks without the editor.
 import ./desk { Desk }
 import ./fixtures { riverside, sample_directions, town_of, trident }
 import ./keyboard { ctrl_r, ctrl_z, escape, f1, f2, f4, left }
