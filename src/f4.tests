@@ -57,6 +57,15 @@ test "two bare headings become walks that count every block once" {
   expect desk.totals() == [29, 0, 0] and desk.state.caret() == desk.state.text().size
 }
 
+test "F4 heads off from a start that has no \"facing\", and adds no other" {
+  text = "Team West\nStart at Birch and Second."
+  var desk = Desk.new(riverside(), text)
+  expect desk.words_after(f4)
+    .contains("Added 17 blocks, counting 1,860 m and passing through 300 m.")
+  expect desk.state.text().starts_with("{text}\nHead west on Birch and continue to First.\n")
+  expect desk.state.text().count("Start at") == 1
+}
+
 test "F4 goes on from sentences with remarks, and writes none" {
   text = """
     Team West

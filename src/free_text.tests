@@ -148,6 +148,16 @@ test "a direction with other words is advice, however it's punctuated" {
   expect first_page(started + line + then_north).contains("Counting 100 m")
 }
 
+test "only a period begins or ends a note's sentence, and a quoted name isn't read" {
+  line = each(
+    "Note: It's dark! Continue to Third.",
+    "Note: Turn around! Be careful.",
+    `Note: Continue to "Third".`,
+  )
+  expect stop(line + then_north) is none
+  expect first_page(started + line + then_north).contains("Counting 100 m")
+}
+
 // Returns some sentences, and those of them that come before the first direction if there is one.
 fn remarks_and_directions(edit rng: Rng, town: City) -> (Text, Text?) {
   var text = "", before: Text? = none

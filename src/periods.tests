@@ -2,6 +2,9 @@
 import random
 import ./city { City }
 import ./complete
+import ./desk { Desk }
+import ./fixtures { pages_of, town_of }
+import ./keyboard { tab }
 import ./plan
 import ./scribbler { names, random_sentence, random_town, remarks, stairs, with_full_stop }
 import ./walker { Move }
@@ -52,6 +55,21 @@ test "a remark changes no sentence's meaning, whatever periods the names have" (
   expect sentences.map(each => each.move)
     == plan.teams_of(town, plain)[0].sentences.map(each => each.move)
   expect sentences.map(each => each.text).join(" ") == line.trim_end()
+}
+
+test "a letter after a name's period is completed as the rest of a longer name" {
+  town = town_of("""
+    street Main: 0,0 100,0 200,0
+    street First: 0,0 0,100
+    street Oak St.: 100,0 100,100
+    street Oak St. West: 200,0 200,100
+    """)
+  start = "Start at Main and First facing east.\n"
+  var desk = Desk.new(town, "{start}Continue to Oak St. W")
+  expect desk.state.suggestions.value.map(each => "{each.label}, {each.detail}")
+    == ["Oak St. West, 200 m"]
+  expect desk.text_after(tab) == "{start}Continue to Oak St. West"
+  expect pages_of(town, desk.state.text())[0].contains("Counting 200 m")
 }
 
 fn labels(town: City, before: Str) -> List<Text> {

@@ -51,6 +51,15 @@ test "a sentence with a remark is refused for the same reason as without" {
   expect stopped is some((3, _)) and stopped == stop("Continue to Third.\n{turn}.")
 }
 
+test "a mention of passing through comes after a sentence's own fault, and after a direction" {
+  expect stop("Turn right on First (just passing through).")
+    == (2, "First doesn't go right here. It goes left (north).")
+  expect stop("Continue to Cedar (only passing through).")
+    == (2, "Alder doesn't reach Cedar in that direction.")
+  expect stop("Continue to Third (just passing through. Turn around).")
+    == (2, "Put directions outside the parentheses. A remark isn't traced.")
+}
+
 test "a turn with a remark leads on to the next sentence" {
   text =
     "Continue to Third.\nTurn left on Third (by the church).{each("\n", " ")}Continue to Birch."
@@ -154,6 +163,10 @@ test "a remark that begins with the mark, or follows it, counts nothing" {
 test "one of the mark's words is only advice" {
   expect first_page("{started}Continue to Third (watch for passing trucks).")
     .contains("Counting 240 m")
+}
+
+test "another wording of the mark is only advice" {
+  expect first_page("{started}Continue to Third (don't count).").contains("Counting 240 m")
 }
 
 test "the mark stops a sentence that walks nothing" {

@@ -1,4 +1,4 @@
-import ./fixtures { oddville, pages_of, riverside, sample_directions, town_of }
+import ./fixtures { oddville, pages_of, riverside, sample_directions, started, totals, town_of }
 
 test "a team's page has its distances and its area's missed blocks" {
   expect pages_of(riverside(), sample_directions())[0] == """
@@ -45,6 +45,19 @@ test "volunteers aren't handed the sentences after an impossible one" {
   expect not page.contains("Broadway") and page.contains("Counting 0 ft")
   expect page.contains("no area for this team")
   expect summary.contains("Team A stops at sentence 2") and summary.contains("(in no area)")
+}
+
+test "two headings with one name are two teams that share an area" {
+  text = started + """
+    Continue to Third.
+    Team West
+    Start at Alder and Second facing east.
+    Continue to Third.
+    """
+  [first, second, _] = pages_of(riverside(), text) else panic("two teams make three pages")
+  expect first.contains("Counting 240 m") and second.contains("Counting 120 m")
+  for page in [first, second] { expect page.contains("Missed blocks in area West: 15\n") }
+  expect totals(text) == [1, 27, 1]
 }
 
 test "blocks with one name are told apart" {

@@ -1,8 +1,8 @@
 import ./desk { Desk }
-import ./fixtures { riverside }
+import ./fixtures { pages_of, riverside, started }
 import ./keyboard {
-  backspace, ctrl_a, ctrl_g, ctrl_home, ctrl_k, ctrl_r, ctrl_u, ctrl_y, ctrl_z, delete, down, end,
-  enter, escape, f1, f2, f3, left, page_up, paste, right, shift_tab, tab, up,
+  backspace, ctrl_a, ctrl_g, ctrl_home, ctrl_k, ctrl_n, ctrl_r, ctrl_u, ctrl_y, ctrl_z, delete,
+  down, end, enter, escape, f1, f2, f3, left, page_up, paste, right, shift_tab, tab, up,
 }
 import ./plan
 
@@ -28,6 +28,16 @@ test "Tab takes a suggestion, Shift-Tab skips one, and Ctrl-Z and Ctrl-R undo an
   expect desk.state.text().ends_with("continue to \n") and not desk.state.statuses.value.has(:once)
   desk.press(ctrl_r)
   expect desk.state.statuses.value.count(status => status == :once) == 2
+}
+
+test "Ctrl-N goes through the suggestions, and around to the first" {
+  var desk = wide_desk(started)
+  desk.press("{enter}Continue to ")
+  expect desk.state.suggestions.value.map(suggestion => suggestion.label)
+    == ["Second", "Third", "Fourth", "Fifth", "the end"]
+  expect ui.highlighted_text(desk.frame_after(ctrl_n.repeat(4))).words().list()
+    == ["→", "the", "end"]
+  expect ui.highlighted_text(desk.frame_after(ctrl_n)).words().list() == ["→", "Second"]
 }
 
 test "nothing is suggested inside a word" {
@@ -75,6 +85,34 @@ test "Ctrl-G goes to a sentence that stops a trace" {
   var desk = wide_desk("{facing_south}Team East\nTurn around.\n")
   expect desk.screen_after(ctrl_g).contains("Team East stops at sentence 1.")
   expect desk.screen_after(up).contains("It stops further on")
+}
+
+test "Ctrl-G goes through the teams' stops, and around to the first" {
+  west = "Team West\nTurn around."
+  text = "{west}\nTeam East\nStart at Alder and Cedar."
+  var desk = wide_desk(text)
+  expect desk.screen().contains("2 teams stopped")
+  desk.press(ctrl_home)
+  for (name, caret) in [("West", west.size), ("East", text.size), ("West", west.size)] {
+    expect desk.screen_after(ctrl_g).contains("Team {name} stops at sentence 1.")
+    expect desk.state.caret() == caret
+  }
+}
+
+test "a stopping sentence has one number, on the screen and on both pages" {
+  text = started + """
+    Note: Wrap up warm.
+    Continue to Second. Turn right on Second (by the church).
+    Continue to Birch.
+    """
+  var desk = wide_desk(text)
+  expect desk.state.caret() == text.size
+    and desk.screen().contains("Team West stops at sentence 4.")
+  expect desk.screen_after(ctrl_home).contains("It stops further on, at sentence 4")
+
+  [page, summary] = pages_of(riverside(), text) else panic("one team makes two pages")
+  expect page.contains("They stop at sentence 4 of 5") and page.contains("Counting 120 m")
+  expect summary.contains("Team West stops at sentence 4")
 }
 
 test "long directions scroll to keep the caret in view" {
