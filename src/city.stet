@@ -1,6 +1,7 @@
 // The street network: corners, the blocks between them, and the teams' areas.
 import ./geometry { Bounds, Compass, Point, Spot, Vector }
-import ./words { Word }
+import ./spelling { Spelling }
+import ./words
 
 pub type StreetId = index of City.streets
 pub type CornerId = index of City.corners
@@ -58,11 +59,7 @@ pub type City {
   pub readonly corners: List<Corner> = [],
   pub readonly blocks: List<Block> = [],
   pub readonly areas: List<Area> = [],
-  pub readonly most_words_in_a_name: Size = 0,
-  abbreviations: Set<Text> = Set(),
-  // the keys of those that end with punctuation, as "ho!" does
-  punctuated_words: Set<Text> = Set(),
-  next_words: Map<Text, Set<Text>> = Map(),
+  pub readonly spelling: Spelling = Spelling.new(),
   streets_by_key: Map<Text, StreetId> = Map(),
   corners_by_point: Map<Point, CornerId> = Map(),
   areas_by_key: Map<Text, Size> = Map(),
@@ -144,23 +141,6 @@ pub fn City.find_area(self, name: Str) -> read Area? {
   @areas[try @areas_by_key.get(words.key(name))]
 }
 
-// Returns whether some street's name has a period after this word.
-pub fn City.is_abbreviation(self, word: Word) -> Bool { @abbreviations.has(word.key) }
-
-// Returns the keys that a word can have once any punctuation after it is left out. There may be
-// several, since some of that may be a name's own, as in "Westward Ho!".
-pub fn City.keys_before_punctuation(self, word: Word) -> List<Text> {
-  bare: Text = words.without_closing_punctuation(word.key)
-  if bare == word.key { return [bare] }
-  [bare]
-    + @punctuated_words.keys().filter(key => key.size > bare.size and word.key.starts_with(key))
-}
-
-// Returns the keys of the words that can come next in a street's name that begins with these.
-pub fn City.words_after(self, beginning: [Word]) -> List<Text> {
-  @next_words.get(words.joined(beginning))?.keys() else []
-}
-
 pub fn City.street_name(self, street: StreetId) -> Str { @streets[street].name }
 
 pub fn City.exits_on(self, corner: CornerId, street: StreetId) -> List<Step> {
@@ -231,19 +211,10 @@ fn City.corner_name(self, corner: CornerId, street: StreetId, origin: CornerId) 
 
 // Returns the street that has this name, and adds it if it's new.
 pub fn City.add_street(edit self, name: Str) -> StreetId {
-  name_words = words.split(name)
-  key = words.joined(name_words)
+  key = words.key(name)
   if @find_street(key) is some(street) { return street }
 
-  @most_words_in_a_name = max(@most_words_in_a_name, name_words.size)
-  for index, word in name_words {
-    if name[word.end..].starts_with(".") { @abbreviations.add(word.key) }
-    if words.without_closing_punctuation(word.key) != word.key { @punctuated_words.add(word.key) }
-    if index > 0 {
-      @next_words.get_or_insert(words.joined(name_words[..index]), Set()).add(word.key)
-    }
-  }
-
+  @spelling.add_name(name)
   @streets.push(Street { name })
   added = StreetId.at(@streets, @streets.size - 1)
   @streets_by_key[key] = added

@@ -133,15 +133,16 @@ fn unfinished_starts(town: City, line: Str) -> List<Size> {
   gap = bare[last.end..].trim_end()
   if not gap.contains(".") or gap.ends_with(",") or gap.ends_with("(") {
     // The W of "Oak St. W" may begin "Walk" or "West".
-    is_in_doubt = last.start == start and spans.size > 1 and town.is_abbreviation(all[all.size - 2])
+    is_in_doubt =
+      last.start == start and spans.size > 1 and town.spelling.is_abbreviation(all[all.size - 2])
     return if is_in_doubt { [start, spans[spans.size - 2].0] } else { [start] }
   }
 
   match grammar.parse(town, bare[start..]) {
-    :unreadable(_) if town.is_abbreviation(last) or not town.words_after([last]).is_empty() => [
-      start,
-    ]
-    _ if not town.is_abbreviation(last) => [line.size]
+    :unreadable(_)
+      if town.spelling.is_abbreviation(last)
+        or not town.spelling.words_after([last]).is_empty() => [start]
+    _ if not town.spelling.is_abbreviation(last) => [line.size]
     // The next sentence comes first, so that a Tab too many doesn't mark this as passing through.
     :walk(..) => [line.size, start]
     else => [start, line.size]

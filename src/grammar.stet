@@ -3,6 +3,7 @@
 import unicode
 import ./city { City, StreetId }
 import ./geometry { Compass, Hand, Side }
+import ./punctuation
 import ./walker { Course, Goal, Move }
 import ./words { Word }
 
@@ -146,7 +147,7 @@ fn next_readings(town: City, sentence: [Word], reading: Reading) -> List<Reading
     }
   }
 
-  for count in 1..=min(rest.size, town.most_words_in_a_name) {
+  for count in 1..=min(rest.size, town.spelling.most_words_in_a_name) {
     street = town.find_street(words.joined(rest[..count])) else continue
     draft = reading.draft.after_street(street) else break
     found.push(Reading { draft, word_count: reading.word_count + count })
@@ -249,12 +250,12 @@ fn is_full_stop(town: City, before: [Word], next: Word) -> Bool {
     if unread.is_empty() {
       in_phrases.append(reading.draft.phrases().flat_map(option => option.keys))
     } else if reading.draft.wants_a_street() {
-      in_names.append(town.words_after(unread))
+      in_names.append(town.spelling.words_after(unread))
     }
   }
 
   is_whole = is_a_sentence(town, before)
-  is_abbreviation = town.is_abbreviation(before[before.size - 1])
+  is_abbreviation = town.spelling.is_abbreviation(before[before.size - 1])
 
   // "King Jr. Walk" is one name. But if the map has no "River.", then "River. Walk" is two
   // sentences, even beside a River Walk.
@@ -271,7 +272,7 @@ fn is_full_stop(town: City, before: [Word], next: Word) -> Bool {
 // as a remark is: before a period or the end of the text.
 pub fn closing_pair(town: City, text: Str, word: Word) -> (Size, Size)? {
   var rest = text[word.end..]
-  if rest.starts_with(".") and town.is_abbreviation(word) { rest = rest[1..] }
+  if rest.starts_with(".") and town.spelling.is_abbreviation(word) { rest = rest[1..] }
   opened =
     unicode.split_prefix_where(rest, char => words.is_separator(char) and char is not '.' | '(').1
   (inside, some(after)) = (try opened.strip_prefix("(")).cut(')') else return none
@@ -290,7 +291,7 @@ pub fn find_direction(town: City, text: Str) -> Size? {
     if at > 0 and has_period_before(text, all, at) { is_new_sentence = true }
     if not is_new_sentence { continue }
     start = all[at].start
-    all[at] = words.without_opening_punctuation(text, all[at]) else continue
+    all[at] = punctuation.trim_word_start(text, all[at]) else continue
     if begins_with_direction(town, text, all[at..]) { return start }
     is_new_sentence = false
   }
@@ -304,9 +305,9 @@ const most_words_in_an_ending = 3
 fn begins_with_direction(town: City, text: Str, rest: [Word]) -> Bool {
   // Punctuation after a direction can only keep its last name or phrase from being read.
   reach = furthest_of(readings(town, rest)).word_count
-    + max(town.most_words_in_a_name, most_words_in_an_ending)
+    + max(town.spelling.most_words_in_a_name, most_words_in_an_ending)
   for at, last in rest.first_items(reach) {
-    for key in town.keys_before_punctuation(last) {
+    for key in town.spelling.keys_before_punctuation(last) {
       sentence = rest[..at] + [Word { ..last, key }]
       if could_end(town, text, sentence) and is_a_sentence(town, sentence) { return true }
     }
@@ -320,7 +321,7 @@ fn begins_with_direction(town: City, text: Str, rest: [Word]) -> Bool {
 fn could_end(town: City, text: Str, sentence: [Word]) -> Bool {
   last = sentence[sentence.size - 1]
   after = text[last.end..]
-  gap = words.opening_gap(after)
+  gap = punctuation.leading(after)
   if gap == after { return true }
   if gap.find_last('(') is some(open) and is_rest_of_remark(after[open + 1..]) { return true }
 
@@ -328,7 +329,7 @@ fn could_end(town: City, text: Str, sentence: [Word]) -> Bool {
 
   // A closing quotation mark shows that a period is a full stop, unless the period is a name's own.
   var beyond = after[period..]
-  if town.is_abbreviation(last) and gap[period..].find(' ') is some(space) {
+  if town.spelling.is_abbreviation(last) and gap[period..].find(' ') is some(space) {
     beyond = beyond[space..]
   }
 
@@ -339,7 +340,7 @@ fn could_end(town: City, text: Str, sentence: [Word]) -> Bool {
 // Returns whether the parentheses that open just before this text end their sentence.
 fn is_rest_of_remark(text: Str) -> Bool {
   (_, rest) = unicode.split_prefix_where(text, char => char is not '(' | ')')
-  gap = words.opening_gap(rest)
+  gap = punctuation.leading(rest)
   rest.starts_with(")") and (gap == rest or gap.has('.'))
 }
 

@@ -45,7 +45,12 @@ test "a remark changes no sentence's meaning, whatever periods the names have" (
 
     // A period that the map lacks would be a full stop.
     last = words.split(sentence).last() else panic("a sentence has words")
-    ended: Text = if town.is_abbreviation(last) { sentence } else { sentence.trim_suffix(".") }
+    ended: Text = if town.spelling.is_abbreviation(last) {
+      sentence
+    } else {
+      sentence.trim_suffix(".")
+    }
+
     remark = "({remarks[rng.below(remarks.size)]}. {remarks[rng.below(remarks.size)]})"
     plain += "{ended}. "
     line += "{ended} {remark}. "

@@ -3,6 +3,7 @@
 import unicode
 import ./city { City }
 import ./grammar
+import ./punctuation
 import ./walker { Move }
 import ./words
 
@@ -52,7 +53,7 @@ pub fn blank_out(text: Str, remarks: [Remark]) -> Text {
 }
 
 fn mentions_passing_through(remark: Str) -> Bool {
-  bare = unicode.split_where(remark, words.is_space_or_punctuation).join(" ")
+  bare = unicode.split_where(remark, punctuation.is_mark_or_space).join(" ")
   " {words.key(bare)}".contains(" passing through ")
 }
 

@@ -1,16 +1,13 @@
-// Splits text into words, so that names and sentences match whatever their case and punctuation.
+// Splits text into words, so that names and sentences match whatever their case and separators.
 import unicode
 
 // `start` and `end` are byte offsets in the text that was split.
 pub data Word { key: Text, start: Size, end: Size }
 
+// These are never part of a word. Every other mark is, so "Third!" isn't "Third". Free text is read
+// more loosely, with the help of punctuation.stet.
 pub fn is_separator(char: Char) -> Bool {
   char.is_space() or char is '.' | ',' | ';' | ':' | '(' | ')'
-}
-
-// This takes in symbols, and the characters that can't be seen, such as those that join emoji.
-pub fn is_space_or_punctuation(char: Char) -> Bool {
-  char.is_space() or unicode.is_punctuation_or_symbol(char) or unicode.is_default_ignorable(char)
 }
 
 pub fn split(text: Str) -> List<Word> {
@@ -31,20 +28,7 @@ pub fn first(text: Str) -> Word? {
   if word.is_empty() { none } else { word_at(text, skipped.size, skipped.size + word.size) }
 }
 
-// Returns the spaces and punctuation that the text begins with.
-pub fn opening_gap(text: Str) -> Str { unicode.split_prefix_where(text, is_space_or_punctuation).0 }
-
-// Returns none if the word is all punctuation.
-pub fn without_opening_punctuation(text: Str, word: Word) -> Word? {
-  start = word.start + opening_gap(text[word.start..word.end]).size
-  if start == word.end { none } else { word_at(text, start, word.end) }
-}
-
-pub fn without_closing_punctuation(key: Str) -> Str {
-  unicode.split_suffix_where(key, is_space_or_punctuation).0
-}
-
-fn word_at(text: Str, start: Size, end: Size) -> Word {
+pub fn word_at(text: Str, start: Size, end: Size) -> Word {
   Word { key: unicode.name_key(text[start..end]), start, end }
 }
 
