@@ -1,7 +1,6 @@
 // Directions that are written in a note, a heading or a remark, where they have to stop the trace.
 import random { Rng }
 import extra/tui { Frame }
-import ./city { City }
 import ./desk { Desk }
 import ./explain
 import ./fixtures { first_page, pages_of, riverside, started, stop, totals }

@@ -1,9 +1,7 @@
 // The language of directions. A sentence is read a phrase or a street name at a time, and each of
 // those leads from one Draft to the next. Reading and completing both go by these same steps.
-import unicode
 import ./city { City, StreetId }
 import ./geometry { Compass, Hand, Side }
-import ./punctuation
 import ./walker { Course, Goal, Move }
 import ./words { Word }
 
@@ -183,7 +181,7 @@ pub fn parse(town: City, text: Str) -> Move {
   :unreadable("Expected {wanted}, not \"{text[stuck.start..stuck.end]}\".")
 }
 
-fn furthest_of(found: [Reading]) -> Reading {
+pub fn furthest_of(found: [Reading]) -> Reading {
   found.max_by(reading => reading.word_count) else panic("the empty draft is a reading")
 }
 
@@ -200,11 +198,11 @@ fn could_be_two(town: City, text: Str, sentence: [Word]) -> Bool {
   false
 }
 
-fn has_period_before(text: Str, all: [Word], at: Size) -> Bool {
+pub fn has_period_before(text: Str, all: [Word], at: Size) -> Bool {
   text[all[at - 1].end..all[at].start].contains(".")
 }
 
-fn is_a_sentence(town: City, sentence: [Word]) -> Bool {
+pub fn is_a_sentence(town: City, sentence: [Word]) -> Bool {
   readings(town, sentence)
     .any(reading => reading.word_count == sentence.size and reading.draft.move() is not none)
 }
@@ -243,7 +241,7 @@ pub fn split_sentences(town: City, line: Str) -> List<(Size, Size)> {
 
 // Returns whether a period after these words ends their sentence. It may only shorten a word of a
 // name, as in "St. Mary" or "Main St. and First", whether or not the map has it there.
-fn is_full_stop(town: City, before: [Word], next: Word) -> Bool {
+pub fn is_full_stop(town: City, before: [Word], next: Word) -> Bool {
   var in_names = List<Text>(), in_phrases = List<Text>()
   for reading in readings(town, before) {
     unread = before[reading.word_count..]
@@ -266,86 +264,6 @@ fn is_full_stop(town: City, before: [Word], next: Word) -> Bool {
   // The next word may be only half typed.
   if is_whole and not in_names.has(next.key) and opens_with(next.key) { return true }
   not is_abbreviation and not (in_names + in_phrases).any(key => key.starts_with(next.key))
-}
-
-// Returns the byte offsets of what's in the parentheses straight after this word, if they're placed
-// as a remark is: before a period or the end of the text.
-pub fn closing_pair(town: City, text: Str, word: Word) -> (Size, Size)? {
-  var rest = text[word.end..]
-  if rest.starts_with(".") and town.spelling.is_abbreviation(word) { rest = rest[1..] }
-  opened =
-    unicode.split_prefix_where(rest, char => words.is_separator(char) and char is not '.' | '(').1
-  (inside, some(after)) = (try opened.strip_prefix("(")).cut(')') else return none
-  if inside.has('(') or words.first(inside) is none { return none }
-  next = unicode.split_prefix_where(after, char => char.is_space()).1
-  if not (next.is_empty() or next.starts_with(".")) { return none }
-  start = text.size - opened.size + 1
-  (start, start + inside.size)
-}
-
-// Returns the byte offset of the first sentence of free text that reads as a whole direction,
-// whatever punctuation is around it.
-pub fn find_direction(town: City, text: Str) -> Size? {
-  var all = words.split(text), is_new_sentence = true
-  for at in 0..all.size {
-    if at > 0 and has_period_before(text, all, at) { is_new_sentence = true }
-    if not is_new_sentence { continue }
-    start = all[at].start
-    all[at] = punctuation.trim_word_start(text, all[at]) else continue
-    if begins_with_direction(town, text, all[at..]) { return start }
-    is_new_sentence = false
-  }
-
-  none
-}
-
-// Of the phrases that can end a sentence, the longest is "just passing through".
-const most_words_in_an_ending = 3
-
-fn begins_with_direction(town: City, text: Str, rest: [Word]) -> Bool {
-  // Punctuation after a direction can only keep its last name or phrase from being read.
-  reach = furthest_of(readings(town, rest)).word_count
-    + max(town.spelling.most_words_in_a_name, most_words_in_an_ending)
-  for at, last in rest.first_items(reach) {
-    for key in town.spelling.keys_before_punctuation(last) {
-      sentence = rest[..at] + [Word { ..last, key }]
-      if could_end(town, text, sentence) and is_a_sentence(town, sentence) { return true }
-    }
-  }
-
-  false
-}
-
-// Returns whether a reader could take these words as a sentence. The grammar carries on past the
-// period of "Continue to Third. Just be careful", but a reader goes by the capitals.
-fn could_end(town: City, text: Str, sentence: [Word]) -> Bool {
-  last = sentence[sentence.size - 1]
-  after = text[last.end..]
-  gap = punctuation.leading(after)
-  if gap == after { return true }
-  if gap.find_last('(') is some(open) and is_rest_of_remark(after[open + 1..]) { return true }
-
-  period = gap.find('.') else return false
-
-  // A closing quotation mark shows that a period is a full stop, unless the period is a name's own.
-  var beyond = after[period..]
-  if town.spelling.is_abbreviation(last) and gap[period..].find(' ') is some(space) {
-    beyond = beyond[space..]
-  }
-
-  next = words.first(beyond) else panic("a word follows the gap")
-  is_lower(text, sentence[0]) or not is_lower(beyond, next) or is_full_stop(town, sentence, next)
-}
-
-// Returns whether the parentheses that open just before this text end their sentence.
-fn is_rest_of_remark(text: Str) -> Bool {
-  (_, rest) = unicode.split_prefix_where(text, char => char is not '(' | ')')
-  gap = punctuation.leading(rest)
-  rest.starts_with(")") and (gap == rest or gap.has('.'))
-}
-
-fn is_lower(text: Str, word: Word) -> Bool {
-  text.decode_char(word.start) is some((char, _)) and unicode.is_lower(char)
 }
 
 fn opens_with(letters: Str) -> Bool {

@@ -1,6 +1,7 @@
 // The coordinator's text, divided into teams and sentences and traced on the map.
 import unicode
 import ./city { City }
+import ./free_text
 import ./grammar
 import ./remark { Remark }
 import ./walk { Walk }
@@ -57,7 +58,7 @@ const around_a_name = ascii_set(" \t\r:.")
 
 // Returns a heading's name, and the rest of its line from the first direction after a period.
 fn split_heading(town: City, rest: Str) -> (Str, Str?) {
-  if rest.cut('.').1 is some(later) and grammar.find_direction(town, later) is some(at) {
+  if rest.cut('.').1 is some(later) and free_text.find_direction(town, later) is some(at) {
     start = rest.size - later.size + at
     return (rest[..start].cut_last('.').0.trim_chars(around_a_name), rest[start..])
   }
@@ -127,7 +128,7 @@ fn Team.of(town: City, text: Str, start: Size) -> Team {
         text: line.trim(),
         start: offset,
         end: offset + line.size,
-        move: if grammar.find_direction(town, rest) is none { :note } else { misplaced },
+        move: if free_text.find_direction(town, rest) is none { :note } else { misplaced },
       })
       :sentences => sentences.append(sentences_of(town, line, offset))
     }

@@ -2,10 +2,11 @@
 // grammar is given the line with their words blanked out.
 import unicode
 import ./city { City }
+import ./free_text
 import ./grammar
 import ./punctuation
 import ./walker { Move }
-import ./words
+import ./words { Word }
 
 // The byte offsets of what's between a pair of parentheses.
 pub data Remark { start: Size, end: Size }
@@ -17,8 +18,7 @@ pub fn find_all(town: City, line: Str) -> List<Remark> {
   all = words.split(line)
   var found = List<Remark>(), first: Size = 0
   for word in all {
-    (open, close) = grammar.closing_pair(town, line, word) else continue
-    pair = Remark { start: open, end: close }
+    pair = closing_pair(town, line, word) else continue
     from = all[first].start
     (start, _) =
       grammar.split_sentences(town, line[from..word.end]).last() else panic("there's a word")
@@ -30,7 +30,7 @@ pub fn find_all(town: City, line: Str) -> List<Remark> {
 
     // The period of "Continue to Elm Ave. (Turn around)" is a full stop too.
     if line[word.end..].starts_with(".")
-        and grammar.find_direction(town, line[pair.start..pair.end]) is not none {
+        and free_text.find_direction(town, line[pair.start..pair.end]) is not none {
       continue
     }
 
@@ -39,6 +39,21 @@ pub fn find_all(town: City, line: Str) -> List<Remark> {
   }
 
   found
+}
+
+// Returns the parentheses straight after this word, if they're placed as a remark is: before a
+// period or the end of the text. `free_text.is_rest_of_remark` is looser, and says why.
+fn closing_pair(town: City, text: Str, word: Word) -> Remark? {
+  var rest = text[word.end..]
+  if rest.starts_with(".") and town.spelling.is_abbreviation(word) { rest = rest[1..] }
+  opened =
+    unicode.split_prefix_where(rest, char => words.is_separator(char) and char is not '.' | '(').1
+  (inside, some(after)) = (try opened.strip_prefix("(")).cut(')') else return none
+  if inside.has('(') or words.first(inside) is none { return none }
+  next = unicode.split_prefix_where(after, char => char.is_space()).1
+  if not (next.is_empty() or next.starts_with(".")) { return none }
+  start = text.size - opened.size + 1
+  Remark { start, end: start + inside.size }
 }
 
 // Returns the text with spaces in place of its remarks, so that all else keeps its offset.
@@ -69,13 +84,13 @@ fn ends_a_clause(char: Char) -> Bool {
 // Returns the move of a sentence that has this remark, given its move without it.
 pub fn applied(town: City, remark: Str, bare: Move) -> Move {
   // Advice changes nothing.
-  claim if grammar.find_direction(town, remark) is none and not mentions_passing_through(remark) {
+  claim if free_text.find_direction(town, remark) is none and not mentions_passing_through(remark) {
     result == bare
   }
 
   // The harms: the volunteers follow a direction that the trace has passed over, or they pass
   // through a block that's shown as counted, or a remark sends the trace another way.
-  claim if grammar.find_direction(town, remark) is not none { result is :unreadable(_) }
+  claim if free_text.find_direction(town, remark) is not none { result is :unreadable(_) }
   claim if mentions_passing_through(remark) { result is :walk(_, _, :passing) | :unreadable(_) }
   claim result == bare
     or result is :unreadable(_)
@@ -83,7 +98,7 @@ pub fn applied(town: City, remark: Str, bare: Move) -> Move {
       and bare is :walk(course, goal, _)
       and result == :walk(course, goal, :passing))
 
-  if grammar.find_direction(town, remark) is not none {
+  if free_text.find_direction(town, remark) is not none {
     return :unreadable("Put directions outside the parentheses. A remark isn't traced.")
   }
 
