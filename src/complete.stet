@@ -3,6 +3,7 @@ import ./city { City, CornerId, Step, StreetId }
 import ./geometry { Compass }
 import ./grammar { Draft }
 import ./meaning
+import ./periods
 import ./plan
 import ./remark
 import ./walk
@@ -113,40 +114,18 @@ fn suggestion_of(town: City, pose: Pose, choice: Choice, typed: Typed) -> Sugges
   }
 }
 
-// Returns where the sentence that's being typed starts, which is the line's end after a full stop.
-// A period such as that of "Oak St." may or may not be one. Then there are two, the likelier first.
+// Returns each place where the sentence that's being typed may start, the likelier first.
 fn unfinished_starts(town: City, line: Str) -> List<Size> {
   remarks = remark.find_all(town, line)
   bare = remark.blank_out(line, remarks)
-  spans = grammar.split_sentences(town, bare)
+  spans = periods.split_sentences(town, bare)
   (start, _) = spans.last() else return [line.size]
 
   // Only a period after a remark ends its sentence, and not one before it or in it.
-  if remarks.last() is some(remarked)
-      and not line[remarked.end..].has('.')
-      and start < remarked.start {
-    return [start]
-  }
-
-  all = words.split(bare)
-  last = all[all.size - 1]
-  gap = bare[last.end..].trim_end()
-  if not gap.contains(".") or gap.ends_with(",") or gap.ends_with("(") {
-    // The W of "Oak St. W" may begin "Walk" or "West".
-    is_in_doubt =
-      last.start == start and spans.size > 1 and town.spelling.is_abbreviation(all[all.size - 2])
-    return if is_in_doubt { [start, spans[spans.size - 2].0] } else { [start] }
-  }
-
-  match grammar.parse(town, bare[start..]) {
-    :unreadable(_)
-      if town.spelling.is_abbreviation(last)
-        or not town.spelling.words_after([last]).is_empty() => [start]
-    _ if not town.spelling.is_abbreviation(last) => [line.size]
-    // The next sentence comes first, so that a Tab too many doesn't mark this as passing through.
-    :walk(..) => [line.size, start]
-    else => [start, line.size]
-  }
+  is_after_remark = remarks.last() is some(remarked)
+    and not line[remarked.end..].has('.')
+    and start < remarked.start
+  if is_after_remark { [start] } else { periods.starts_while_typing(town, bare, spans) }
 }
 
 // Returns where the last team's walker is after the sentences that start before this offset, or

@@ -3,6 +3,7 @@
 import unicode
 import ./city { City }
 import ./grammar
+import ./periods
 import ./punctuation
 import ./words { Word }
 
@@ -11,7 +12,7 @@ import ./words { Word }
 pub fn find_direction(town: City, text: Str) -> Size? {
   var all = words.split(text), is_new_sentence = true
   for at in 0..all.size {
-    if at > 0 and grammar.has_period_before(text, all, at) { is_new_sentence = true }
+    if at > 0 and periods.has_period_before(text, all, at) { is_new_sentence = true }
     if not is_new_sentence { continue }
     start = all[at].start
     all[at] = punctuation.trim_word_start(text, all[at]) else continue
@@ -39,27 +40,14 @@ fn begins_with_direction(town: City, text: Str, rest: [Word]) -> Bool {
   false
 }
 
-// Returns whether a reader could take these words as a sentence. The grammar carries on past the
-// period of "Continue to Third. Just be careful", but a reader goes by the capitals.
+// Returns whether a reader could end a sentence after these words: at the end of the text, at a
+// remark or at a period.
 fn could_end(town: City, text: Str, sentence: [Word]) -> Bool {
-  last = sentence[sentence.size - 1]
-  after = text[last.end..]
+  after = text[sentence[sentence.size - 1].end..]
   gap = punctuation.leading(after)
-  if gap == after { return true }
-  if gap.find_last('(') is some(open) and is_rest_of_remark(after[open + 1..]) { return true }
-
-  period = gap.find('.') else return false
-
-  // A closing quotation mark shows that a period is a full stop, unless the period is a name's own.
-  var beyond = after[period..]
-  if town.spelling.is_abbreviation(last) and gap[period..].find(' ') is some(space) {
-    beyond = beyond[space..]
-  }
-
-  next = words.first(beyond) else panic("a word follows the gap")
-  is_lower(text, sentence[0])
-    or not is_lower(beyond, next)
-    or grammar.is_full_stop(town, sentence, next)
+  gap == after
+    or (gap.find_last('(') is some(open) and is_rest_of_remark(after[open + 1..]))
+    or periods.looks_like_full_stop(town, text, sentence, gap)
 }
 
 // Returns whether the parentheses that open just before this text end their sentence.
@@ -71,8 +59,4 @@ fn is_rest_of_remark(text: Str) -> Bool {
   (_, rest) = unicode.split_prefix_where(text, char => char is not '(' | ')')
   gap = punctuation.leading(rest)
   rest.starts_with(")") and (gap == rest or gap.has('.'))
-}
-
-fn is_lower(text: Str, word: Word) -> Bool {
-  text.decode_char(word.start) is some((char, _)) and unicode.is_lower(char)
 }

@@ -2,6 +2,7 @@
 // those leads from one Draft to the next. Reading and completing both go by these same steps.
 import ./city { City, StreetId }
 import ./geometry { Compass, Hand, Side }
+import ./periods
 import ./walker { Course, Goal, Move }
 import ./words { Word }
 
@@ -92,7 +93,7 @@ pub fn Draft.phrases(self) -> List<Phrase> {
   }
 }
 
-fn Draft.wants_a_street(self) -> Bool {
+pub fn Draft.wants_a_street(self) -> Bool {
   self is :wants_first_street | :wants_second_street(_) | :wants_street(_) | :wants_goal(_)
 }
 
@@ -171,7 +172,10 @@ pub fn parse(town: City, text: Str) -> Move {
   })
 
   if moves.first() is some(move) {
-    if moves.all(other => other == move) and not could_be_two(town, text, sentence) { return move }
+    if moves.all(other => other == move) and not periods.could_be_two(town, text, sentence) {
+      return move
+    }
+
     return :unreadable("It could mean two things, as these streets' names run together. Reword it.")
   }
 
@@ -183,23 +187,6 @@ pub fn parse(town: City, text: Str) -> Move {
 
 pub fn furthest_of(found: [Reading]) -> Reading {
   found.max_by(reading => reading.word_count) else panic("the empty draft is a reading")
-}
-
-// Returns whether a period that's taken as part of a name could be a full stop instead.
-fn could_be_two(town: City, text: Str, sentence: [Word]) -> Bool {
-  for at in 1..sentence.size {
-    if has_period_before(text, sentence, at)
-        and is_a_sentence(town, sentence[..at])
-        and is_a_sentence(town, sentence[at..]) {
-      return true
-    }
-  }
-
-  false
-}
-
-pub fn has_period_before(text: Str, all: [Word], at: Size) -> Bool {
-  text[all[at - 1].end..all[at].start].contains(".")
 }
 
 pub fn is_a_sentence(town: City, sentence: [Word]) -> Bool {
@@ -220,53 +207,8 @@ fn Draft.expectation(self) -> Text {
   }
 }
 
-// Returns the byte offsets at which each of a line's sentences starts and ends.
-pub fn split_sentences(town: City, line: Str) -> List<(Size, Size)> {
-  all = words.split(line)
-  var spans = List<(Size, Size)>(), first: Size = 0
-  for index, word in all {
-    next = all.get(index + 1)
-    gap = line[word.end..(next?.start else line.size)]
-    if next is some(following)
-        and not (gap.contains(".") and is_full_stop(town, all[first..index + 1], following)) {
-      continue
-    }
-
-    spans.push((all[first].start, word.end + gap.trim_end().size))
-    first = index + 1
-  }
-
-  spans
-}
-
-// Returns whether a period after these words ends their sentence. It may only shorten a word of a
-// name, as in "St. Mary" or "Main St. and First", whether or not the map has it there.
-pub fn is_full_stop(town: City, before: [Word], next: Word) -> Bool {
-  var in_names = List<Text>(), in_phrases = List<Text>()
-  for reading in readings(town, before) {
-    unread = before[reading.word_count..]
-    if unread.is_empty() {
-      in_phrases.append(reading.draft.phrases().flat_map(option => option.keys))
-    } else if reading.draft.wants_a_street() {
-      in_names.append(town.spelling.words_after(unread))
-    }
-  }
-
-  is_whole = is_a_sentence(town, before)
-  is_abbreviation = town.spelling.is_abbreviation(before[before.size - 1])
-
-  // "King Jr. Walk" is one name. But if the map has no "River.", then "River. Walk" is two
-  // sentences, even beside a River Walk.
-  if opens_with("{next.key} ") {
-    return not in_names.has(next.key) or (is_whole and not is_abbreviation)
-  }
-
-  // The next word may be only half typed.
-  if is_whole and not in_names.has(next.key) and opens_with(next.key) { return true }
-  not is_abbreviation and not (in_names + in_phrases).any(key => key.starts_with(next.key))
-}
-
-fn opens_with(letters: Str) -> Bool {
+// Returns whether a sentence can begin with these letters.
+pub fn opens_with(letters: Str) -> Bool {
   "then ".starts_with(letters)
     or openings.any(opening => opening.keys.any(key => key.starts_with(letters)))
 }

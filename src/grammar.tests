@@ -42,33 +42,6 @@ test "a misspelled \"passing through\" isn't taken for counting" {
   expect parse(riverside(), "Continue to Fifth, just pasing through") is :unreadable(_)
 }
 
-fn sentences(line: Str) -> List<Text> {
-  split_sentences(oddville(), line).map(((start, end)) => "{line[start..end]}")
-}
-
-test "a period ends a sentence unless it's in a name" {
-  expect sentences("  Turn around.  Continue to Vee ") == ["Turn around.", "Continue to Vee"]
-  expect sentences("Turn left on St. Éloi St. and continue to the end.").size == 1
-  expect sentences("Continue to St. Éloi St. Turn around")
-    == ["Continue to St. Éloi St.", "Turn around"]
-  expect sentences(" .. ").is_empty()
-}
-
-test "a name isn't cut at a word that could open a sentence" {
-  town = fixtures.town_of("street King Jr. Walk: 0,0 9,0\nstreet B: 0,0 0,9")
-  expect split_sentences(town, "Start at King Jr. Walk and B").size == 1
-}
-
-test "a sentence may open with a word that follows a period in another street's name" {
-  town = fixtures.town_of("""
-    street Canal St. Walk: 0,0 9,0
-    street Elm St.: 0,0 0,9
-    street River: 0,0 -9,0
-    street River Walk: 0,0 0,-9
-    """)
-  expect split_sentences(town, "Turn left on {each("Elm St", "River")}. Walk to the end.").size == 2
-}
-
 test "a sentence that could mean two things isn't read as either" {
   town = fixtures.town_of("""
     street Road: 0,0 100,0

@@ -1,14 +1,78 @@
 // A period may end a sentence or shorten a word of a name. These tests mix the two.
 import random
-import ./city { City }
 import ./complete
 import ./desk { Desk }
-import ./fixtures { pages_of, town_of }
+import ./fixtures { oddville, pages_of, town_of }
 import ./keyboard { tab }
 import ./plan
 import ./scribbler { names, random_sentence, random_town, remarks, stairs, with_full_stop }
 import ./walker { Move }
-import ./words
+
+fn sentences(line: Str) -> List<Text> {
+  split_sentences(oddville(), line).map(((start, end)) => "{line[start..end]}")
+}
+
+test "a period ends a sentence unless it's in a name" {
+  expect sentences("  Turn around.  Continue to Vee ") == ["Turn around.", "Continue to Vee"]
+  expect sentences("Turn left on St. Éloi St. and continue to the end.").size == 1
+  expect sentences("Continue to St. Éloi St. Turn around")
+    == ["Continue to St. Éloi St.", "Turn around"]
+  expect sentences(" .. ").is_empty()
+}
+
+test "a name isn't cut at a word that could open a sentence" {
+  town = town_of("street King Jr. Walk: 0,0 9,0\nstreet B: 0,0 0,9")
+  expect split_sentences(town, "Start at King Jr. Walk and B").size == 1
+}
+
+test "a sentence may open with a word that follows a period in another street's name" {
+  town = town_of("""
+    street Canal St. Walk: 0,0 9,0
+    street Elm St.: 0,0 0,9
+    street River: 0,0 -9,0
+    street River Walk: 0,0 0,-9
+    """)
+  expect split_sentences(town, "Turn left on {each("Elm St", "River")}. Walk to the end.").size == 2
+}
+
+test "a period in a name doesn't end the sentence just because the map leaves it out" {
+  town = town_of("""
+    street Main St: 0,0 100,0 200,0
+    street First: 0,0 0,100
+    street St Mary: 100,0 100,100
+    street Elm Ave: 200,0 200,100
+    """)
+  (text, purpose) = each(
+    (
+      "Start at Main St and First facing east. Continue to Elm Ave., just passing through.",
+      "passing",
+    ),
+    ("Start at Main St. and First facing east. Continue to St. Mary.", "counting"),
+  )
+  traced = plan.teams_of(town, text)[0].walk
+  expect traced.refusal is none and traced.legs.size == 2 and traced.legs[1].purpose.name == purpose
+}
+
+test "words that could be one sentence or two stop the trace" {
+  town = town_of("""
+    street First: 0,0 0,100
+    street Canal St.: 0,0 -100,0
+    street Canal St. Walk: 0,0 -100,40
+    street Oak: -100,0 -100,40
+    """)
+  start = "Start at First and Canal St. facing north."
+  expect plan.teams_of(town, "{start} Turn left on Canal St. Walk to Oak.")[0].walk.refusal
+    is some(:unreadable(_))
+
+  // Each meaning can still be said.
+  (text, length) = each(
+    ("Turn left on Canal St. Continue to Oak.", 100),
+    ("Turn left on Canal St Walk to Oak.", 108),
+    ("Turn left on Canal St. Walk and continue to Oak.", 108),
+  )
+  legs = plan.teams_of(town, "{start} {text}")[0].walk.legs
+  expect legs.flat_map(leg => leg.steps).map(step => town.blocks[step.block].length) == [length]
+}
 
 test "a line means the same whatever periods its names have, there or on the map" (seed: Int) {
   var rng = random.new(seed), line = "", moves = List<Move>()

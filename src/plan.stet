@@ -3,6 +3,7 @@ import unicode
 import ./city { City }
 import ./free_text
 import ./grammar
+import ./periods
 import ./remark { Remark }
 import ./walk { Walk }
 import ./walker { Move }
@@ -143,7 +144,7 @@ fn Team.of(town: City, text: Str, start: Size) -> Team {
 fn sentences_of(town: City, line: Str, offset: Size) -> List<Sentence> {
   all = remark.find_all(town, line)
   bare = remark.blank_out(line, all)
-  grammar.split_sentences(town, bare).map(((from, to)) => {
+  periods.split_sentences(town, bare).map(((from, to)) => {
     var move = grammar.parse(town, bare[from..to]), remarks = List<Remark>()
     for each in all[all.partition_point(other => other.start < from)..] {
       if each.start >= to { break }

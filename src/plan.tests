@@ -62,45 +62,6 @@ test "an earlier result doesn't change how a text is read" {
   expect teams_of(town, text, earlier) == teams_of(town, text)
 }
 
-test "a period in a name doesn't end the sentence just because the map leaves it out" {
-  town = fixtures.town_of("""
-    street Main St: 0,0 100,0 200,0
-    street First: 0,0 0,100
-    street St Mary: 100,0 100,100
-    street Elm Ave: 200,0 200,100
-    """)
-  (text, purpose) = each(
-    (
-      "Start at Main St and First facing east. Continue to Elm Ave., just passing through.",
-      "passing",
-    ),
-    ("Start at Main St. and First facing east. Continue to St. Mary.", "counting"),
-  )
-  traced = teams_of(town, text)[0].walk
-  expect traced.refusal is none and traced.legs.size == 2 and traced.legs[1].purpose.name == purpose
-}
-
-test "words that could be one sentence or two stop the trace" {
-  town = fixtures.town_of("""
-    street First: 0,0 0,100
-    street Canal St.: 0,0 -100,0
-    street Canal St. Walk: 0,0 -100,40
-    street Oak: -100,0 -100,40
-    """)
-  start = "Start at First and Canal St. facing north."
-  expect teams_of(town, "{start} Turn left on Canal St. Walk to Oak.")[0].walk.refusal
-    is some(:unreadable(_))
-
-  // Each meaning can still be said.
-  (text, length) = each(
-    ("Turn left on Canal St. Continue to Oak.", 100),
-    ("Turn left on Canal St Walk to Oak.", 108),
-    ("Turn left on Canal St. Walk and continue to Oak.", 108),
-  )
-  legs = teams_of(town, "{start} {text}")[0].walk.legs
-  expect legs.flat_map(leg => leg.steps).map(step => town.blocks[step.block].length) == [length]
-}
-
 // Returns how far the last sentence walks and why, or none if the trace stops.
 fn last_leg(text: Str) -> (Int, walker.Purpose)? {
   town = parkway()

@@ -4,6 +4,7 @@ import unicode
 import ./city { City }
 import ./free_text
 import ./grammar
+import ./periods
 import ./punctuation
 import ./walker { Move }
 import ./words { Word }
@@ -21,7 +22,7 @@ pub fn find_all(town: City, line: Str) -> List<Remark> {
     pair = closing_pair(town, line, word) else continue
     from = all[first].start
     (start, _) =
-      grammar.split_sentences(town, line[from..word.end]).last() else panic("there's a word")
+      periods.split_sentences(town, line[from..word.end]).last() else panic("there's a word")
     first = all.partition_point(each => each.start < from + start)
     next = all.partition_point(each => each.start < pair.end)
     if grammar.readings(town, all[first..]).any(reading => first + reading.word_count >= next) {

@@ -1,6 +1,7 @@
 // Puts a move into words, by the same phrases that the grammar reads.
 import ./city { City, StreetId }
 import ./grammar { Aim, Draft }
+import ./periods
 import ./plan
 import ./remark
 import ./walker { Course, Move }
@@ -9,7 +10,7 @@ import ./walker { Course, Move }
 pub fn line_for(town: City, move: Move) -> Text? {
   // The harm: a street's name makes the trace stop at the line, or read it as something else.
   claim if result is some(line) {
-    grammar.split_sentences(town, line) == [(0, line.size)] and grammar.parse(town, line) == move
+    periods.split_sentences(town, line) == [(0, line.size)] and grammar.parse(town, line) == move
   }
 
   // No part of a name is taken for a remark.
@@ -44,7 +45,7 @@ fn first_readable(town: City, move: Move, beginning: Str, parts: [Part]) -> Text
 fn reads_as(town: City, line: Str, move: Move) -> Bool {
   plan.kind_of(line) is :sentences
     and remark.find_all(town, line).is_empty()
-    and grammar.split_sentences(town, line) == [(0, line.size)]
+    and periods.split_sentences(town, line) == [(0, line.size)]
     and grammar.parse(town, line) == move
 }
 
