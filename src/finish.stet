@@ -47,11 +47,11 @@ fn lines_for(edit book: Phrasebook, from: Pose, hops: [Hop]) -> List<Text> {
   for (steps, purpose) in runs_of(edit book, hops) {
     var done = 0
     while done < steps.size {
-      passage = book.passage(pose, steps[done..], purpose, names_turn: true)
-        else book.passage(pose, steps[done..], purpose)
+      instruction = book.instruction(pose, steps[done..], purpose, names_turn: true)
+        else book.instruction(pose, steps[done..], purpose)
         else panic("a hop can be said")
-      lines.append(passage.lines)
-      done += passage.step_count
+      lines.append(instruction.lines)
+      done += instruction.step_count
       pose = :arrived(steps[done - 1])
     }
   }

@@ -40,7 +40,7 @@ pub fn Network.of(town: City, edit book: Phrasebook, wanted: Set<BlockId>) -> Ne
     is_always_open = book.can_head_onto(hop.first())
     for id in arriving[hop.first().from] {
       if is_always_open
-          or book.passage(:arrived(hops[id].last()), hop.steps, hop.purpose) is not none {
+          or book.instruction(:arrived(hops[id].last()), hop.steps, hop.purpose) is not none {
         edges.add(id)
       }
     }

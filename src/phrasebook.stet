@@ -37,26 +37,27 @@ pub fn Phrasebook.can_head_onto(edit self, step: Step) -> Bool {
 }
 
 // One sentence that walks `step_count` steps, after any turns on the spot that it needs.
-pub data Passage { lines: List<Text>, step_count: Size }
+pub data Instruction { lines: List<Text>, step_count: Size }
 
-// Returns a passage that walks as many of these steps as any can, with as few turns as that takes.
-// With `names_turn`, it sets off by no course that hides a turn.
-pub fn Phrasebook.passage(
+// Returns an instruction that walks as many of these steps as any can, with as few turns as that
+// takes. With `names_turn`, it sets off by no course that hides a turn.
+pub fn Phrasebook.instruction(
   edit self,
   pose: Pose,
   steps: [Step],
   purpose: Purpose,
   names_turn: Bool = false,
-) -> Passage? {
+) -> Instruction? {
   for last, goals in reverse goals_along(@town, steps) {
     lines = @lines_to(pose, steps[0], goals, purpose, names_turn) else continue
-    return Passage { lines, step_count: last + 1 }
+    return Instruction { lines, step_count: last + 1 }
   }
 
   none
 }
 
-// Returns whether the street turns off between `before` and these steps, and a passage can say so.
+// Returns whether the street turns off between `before` and these steps, and an instruction can say
+// so.
 pub fn Phrasebook.has_turn_to_name(
   edit self,
   before: Step,
@@ -64,7 +65,7 @@ pub fn Phrasebook.has_turn_to_name(
   purpose: Purpose,
 ) -> Bool {
   turning_off(@town, before) == steps[0]
-    and @passage(:arrived(before), steps, purpose, names_turn: true) is not none
+    and @instruction(:arrived(before), steps, purpose, names_turn: true) is not none
 }
 
 // Returns the street's next step if it turns off after this one, while another goes straight ahead.
@@ -177,7 +178,7 @@ fn exit_for(town: City, pose: Pose, course: Course) -> Step? {
 
 pub data Start { line: Text, pose: Pose }
 
-// Returns a "Start at" after which some passage sets off along these steps.
+// Returns a "Start at" after which some instruction sets off along these steps.
 pub fn Phrasebook.start_for(edit self, steps: [Step], purpose: Purpose) -> Start? {
   pairs = pairs_that_name(@town, steps[0])
   facings: List<Compass?> = compass_points(steps[0].leaving).map(compass => some(compass))
@@ -185,7 +186,7 @@ pub fn Phrasebook.start_for(edit self, steps: [Step], purpose: Purpose) -> Start
     pose = Pose.started(steps[0].from, facing)
     for (first, second) in pairs {
       line = @line(:start(first, second, facing)) else continue
-      if @passage(pose, steps, purpose) is none { break }
+      if @instruction(pose, steps, purpose) is none { break }
       return Start { line, pose }
     }
   }

@@ -8,12 +8,12 @@ fn legs_of(town: City, text: Str) -> List<Leg> {
   teams[0].walk.legs
 }
 
-// Returns the first passage for the blocks that `walk` takes after `before`.
+// Returns the first instruction for the blocks that `walk` takes after `before`.
 fn retold(town: City, before: Str, walk: Str) -> Text? {
   done = legs_of(town, before)
   steps = legs_of(town, "{before} {walk}")[done.size..].flat_map(leg => leg.steps)
   var book = Phrasebook.new(town)
-  (try book.passage(done[done.size - 1].pose, steps, :counting)).lines.join(" ")
+  (try book.instruction(done[done.size - 1].pose, steps, :counting)).lines.join(" ")
 }
 
 test "blocks in a row along one street are one sentence" {
@@ -53,7 +53,7 @@ test "nothing leads onto the middle one of three close branches" {
   var book = Phrasebook.new(town)
   for exit in exits {
     is_middle = exit.leaving == Vector { x: 200, y: 0 }
-    expect (book.passage(pose, [exit], :counting) is none) == is_middle
+    expect (book.instruction(pose, [exit], :counting) is none) == is_middle
     expect book.can_head_onto(exit) == (exit.leaving.x < 0)
   }
 }

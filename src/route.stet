@@ -27,7 +27,7 @@ pub fn Route.find(town: City, edit book: Phrasebook, pose: Pose, wanted: [BlockI
     network: ways,
     left: Set.of(counted_by(ways.hops)),
     options: here.filter(
-      id => book.passage(pose, ways.hops[id].steps, ways.hops[id].purpose) is not none
+      id => book.instruction(pose, ways.hops[id].steps, ways.hops[id].purpose) is not none
     ),
     beyond_any_detour: ways.hops.sum(hop => walker.length_of(town, hop.steps)),
   }

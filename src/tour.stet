@@ -12,7 +12,8 @@ type Passes = Map<BlockId, Int>
 
 data Job { town: read City, allowed: read Set<BlockId>, wanted: [BlockId], starts: [CornerId] }
 
-data Sketch { start: CornerId, passes: Passes }
+// Where a walk starts and what it takes in, before its steps are put in order.
+data UnorderedWalk { start: CornerId, passes: Passes }
 
 // The `allowed` blocks have to hang together, and to take in the `wanted` ones and the `starts`.
 // The walk begins at one of those. It's the shortest possible if the wanted blocks hang together
@@ -55,7 +56,7 @@ fn Job.corners_of(self, blocks: [BlockId]) -> List<CornerId> {
 }
 
 // Makes one walk of blocks that each have one pass so far.
-fn Job.completed(self, take passes: Passes) -> Sketch {
+fn Job.completed(self, take passes: Passes) -> UnorderedWalk {
   (start, extra) = @evening_out(passes)
   wanted = @each_once()
   for block in extra {
@@ -67,7 +68,7 @@ fn Job.completed(self, take passes: Passes) -> Sketch {
     }
   }
 
-  Sketch { start, passes: @bridged(passes, times: 2) }
+  UnorderedWalk { start, passes: @bridged(passes, times: 2) }
 }
 
 // Returns the best start, and the shortest set of blocks whose extra passes even out the corners.
@@ -172,15 +173,15 @@ fn Job.bridged(self, take passes: Passes, times: Int) -> Passes {
 }
 
 // Hierholzer's method: walk until there's no way on, and then back up, adding any side trips.
-fn in_order(town: City, take sketch: Sketch) -> List<Step> {
+fn in_order(town: City, take unordered: UnorderedWalk) -> List<Step> {
   var pending = List<Step>(), done = List<Step>()
   loop {
     last = pending.last()
-    exits = town.corners[last?.to else sketch.start].exits.filter(
-      exit => sketch.passes.get(exit.block) is some(times) and times > 0
+    exits = town.corners[last?.to else unordered.start].exits.filter(
+      exit => unordered.passes.get(exit.block) is some(times) and times > 0
     )
     if exits.min_by(exit => awkwardness(last, exit)) is some(next) {
-      sketch.passes[next.block] -= 1
+      unordered.passes[next.block] -= 1
       pending.push(next)
     } else {
       done.push(pending.pop() else return done.reversed())
