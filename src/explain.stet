@@ -51,12 +51,15 @@ fn advice_at_fork(town: City, pose: Pose, course: Course, refusal: Refusal) -> T
   if refusal is :out_of_reach(street, goal) {
     first = walker.choose_exit(town, pose, course) catch _ { panic("the walker did set off") }
     last = walker.route_from(town, first).last() else panic("a route has a first step")
-    if exits_ahead(town, :arrived(last)).count(exit => exit.street == street) < 2 { return none }
+    if walker.exits_ahead(town, :arrived(last)).count(exit => exit.street == street) < 2 {
+      return none
+    }
+
     name = town.street_name(street)
     return "{name} doesn't reach {goal.words(town)} before it forks. At the fork, try {keeping(name)}."
   }
 
-  meant = exits_ahead(town, pose).filter(exit => match course {
+  meant = walker.exits_ahead(town, pose).filter(exit => match course {
     :onward => if pose is :arrived(step) { exit.street == step.street } else { true }
     :onward_on(street) => exit.street == street
     :turn(_, street) => exit.street == street and refusal is :wrong_way(..)
@@ -67,11 +70,6 @@ fn advice_at_fork(town: City, pose: Pose, course: Course, refusal: Refusal) -> T
   branch = try meant.first_where(exit => meant.count(other => other.street == exit.street) >= 2)
   name = town.street_name(branch.street)
   "{name} goes straight ahead in two ways here. Try {keeping(name)}."
-}
-
-fn exits_ahead(town: City, pose: Pose) -> List<Step> {
-  (some(corner), some(heading)) = (pose.corner(), pose.heading()) else return []
-  town.corners[corner].exits.filter(exit => side_of(heading, exit.leaving) == :ahead)
 }
 
 fn keeping(name: Str) -> Text { "\"Keep left on {name}\" or \"Keep right on {name}\"" }

@@ -3,6 +3,7 @@ import ./city { BlockId, City, Step }
 import ./network { Hop }
 import ./phrasebook { Phrasebook }
 import ./route { Route }
+import ./turns
 import ./walker { Pose, Purpose }
 
 pub data Addition {
@@ -47,8 +48,7 @@ fn lines_for(edit book: Phrasebook, from: Pose, hops: [Hop]) -> List<Text> {
   for (steps, purpose) in runs_of(edit book, hops) {
     var done = 0
     while done < steps.size {
-      instruction = book.instruction(pose, steps[done..], purpose, names_turn: true)
-        else book.instruction(pose, steps[done..], purpose)
+      instruction = turns.clearest_instruction(edit book, pose, steps[done..], purpose)
         else panic("a hop can be said")
       lines.append(instruction.lines)
       done += instruction.step_count
@@ -65,7 +65,7 @@ fn runs_of(edit book: Phrasebook, hops: [Hop]) -> List<(List<Step>, Purpose)> {
   for at, hop in hops {
     if at == 0
         or hop.purpose != hops[at - 1].purpose
-        or book.has_turn_to_name(hops[at - 1].last(), hop.steps, hop.purpose) {
+        or turns.needs_new_sentence(edit book, hops[at - 1], hop) {
       runs.push(([], hop.purpose))
     }
 

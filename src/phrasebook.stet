@@ -1,11 +1,11 @@
 // Finds sentences that take a walker along given blocks. This is the walker's job in reverse.
 import ./city { City, Step, StreetId }
-import ./geometry { Compass, Vector, side_of }
-import ./walker { Course, Goal, Move, Pose, Purpose }
+import ./geometry { Compass, Vector }
+import ./walker { Course, Goal, Move, Pose, Purpose, exit_for }
 import ./wording
 
 // This remembers each move's line, since finding one means reading it back.
-pub type Phrasebook { town: read City, lines: Map<Move, Text?> = Map() }
+pub type Phrasebook { pub readonly town: read City, lines: Map<Move, Text?> = Map() }
 
 pub fn Phrasebook.new(town: City) -> Phrasebook { Phrasebook { town } }
 
@@ -39,52 +39,30 @@ pub fn Phrasebook.can_head_onto(edit self, step: Step) -> Bool {
 // One sentence that walks `step_count` steps, after any turns on the spot that it needs.
 pub data Instruction { lines: List<Text>, step_count: Size }
 
-// Returns an instruction that walks as many of these steps as any can, with as few turns as that
-// takes. With `names_turn`, it sets off by no course that hides a turn.
+// Returns an instruction that walks as many of these steps as any can, in as few lines as it can.
 pub fn Phrasebook.instruction(
   edit self,
   pose: Pose,
   steps: [Step],
   purpose: Purpose,
-  names_turn: Bool = false,
+) -> Instruction? {
+  @instruction_using(pose, steps, purpose, (_, _) => true)
+}
+
+// The same, where a course may be taken from a pose only if it `is_allowed` there.
+pub fn Phrasebook.instruction_using(
+  edit self,
+  pose: Pose,
+  steps: [Step],
+  purpose: Purpose,
+  is_allowed: fn(Pose, Course) -> Bool,
 ) -> Instruction? {
   for last, goals in reverse goals_along(@town, steps) {
-    lines = @lines_to(pose, steps[0], goals, purpose, names_turn) else continue
+    lines = @lines_to(pose, steps[0], goals, purpose, is_allowed) else continue
     return Instruction { lines, step_count: last + 1 }
   }
 
   none
-}
-
-// Returns whether the street turns off between `before` and these steps, and an instruction can say
-// so.
-pub fn Phrasebook.has_turn_to_name(
-  edit self,
-  before: Step,
-  steps: [Step],
-  purpose: Purpose,
-) -> Bool {
-  turning_off(@town, before) == steps[0]
-    and @instruction(:arrived(before), steps, purpose, names_turn: true) is not none
-}
-
-// Returns the street's next step if it turns off after this one, while another goes straight ahead.
-fn turning_off(town: City, step: Step) -> Step? {
-  next = try exit_for(town, :arrived(step), :onward)
-  ahead = town.corners[step.to].exits.filter(exit => side_of(step.arriving, exit.leaving) is :ahead)
-  if ahead.is_empty() or ahead.has(next) { none } else { next }
-}
-
-// Returns whether this course, on the way onto `first`, could make volunteers miss such a turn.
-fn hides_turn(town: City, pose: Pose, course: Course, first: Step) -> Bool {
-  match (pose, course) {
-    // Facing another street first would only point them down it.
-    (:arrived(step), :onward_on(street) | :turn(_, street) | :keep(_, street) | :head(_, street))
-      if street != step.street => turning_off(town, step) == first
-    (:arrived(step), :onward | :onward_on(_)) => turning_off(town, step) is not none
-    (:turned(step), :around) => turning_off(town, step.reversed()) is not none
-    else => false
-  }
 }
 
 // Returns the goals that are first met after each step, for as long as the steps follow a street.
@@ -106,25 +84,26 @@ fn Phrasebook.lines_to(
   first: Step,
   goals: [Goal],
   purpose: Purpose,
-  names_turn: Bool,
+  is_allowed: fn(Pose, Course) -> Bool,
 ) -> List<Text>? {
   town = @town
   var poses: List<(Pose, List<Text>)> = [(from, [])], done = 0
   while done < poses.size {
     (pose, turns) = copy poses[done]
     for course in courses_on(first.street, first.leaving) {
-      if exit_for(town, pose, course) != first { continue }
-      if names_turn and hides_turn(town, pose, course, first) { continue }
+      if exit_for(town, pose, course) != first or not is_allowed(pose, course) { continue }
       for goal in goals {
         if @line(:walk(course, goal, purpose)) is some(line) { return turns + [line] }
       }
     }
 
-    options =
-      @turns_from(pose, course => not (names_turn and hides_turn(town, pose, course, first)))
-    for (exit, line) in options {
-      if not poses.any(((known, _)) => known == :turned(exit)) {
+    for exit in town.corners[try pose.corner()].exits {
+      if poses.any(((known, _)) => known == :turned(exit)) { continue }
+      for course in courses_on(exit.street, exit.leaving) {
+        if exit_for(town, pose, course) != exit or not is_allowed(pose, course) { continue }
+        line = @line(:face(course)) else continue
         poses.push((:turned(exit), turns + [line]))
+        break
       }
     }
 
@@ -132,24 +111,6 @@ fn Phrasebook.lines_to(
   }
 
   none
-}
-
-// Returns each exit that an allowed course can make the walker face, with that course's sentence.
-fn Phrasebook.turns_from(
-  edit self,
-  pose: Pose,
-  is_allowed: fn(Course) -> Bool,
-) -> List<(Step, Text)> {
-  town = @town
-  corner = pose.corner() else return []
-  town.corners[corner].exits.filter_map(exit => {
-    for course in courses_on(exit.street, exit.leaving) {
-      if exit_for(town, pose, course) != exit or not is_allowed(course) { continue }
-      if @line(:face(course)) is some(line) { return (exit, line) }
-    }
-
-    none
-  })
 }
 
 // Returns every course that might lead this way along the street, the plainest first.
@@ -170,10 +131,6 @@ fn courses_on(street: StreetId, way: Vector) -> List<Course> {
 fn compass_points(way: Vector) -> List<Compass> {
   nearest = Compass.nearest(way)
   Compass.all.sorted_by(compass => compass != nearest)
-}
-
-fn exit_for(town: City, pose: Pose, course: Course) -> Step? {
-  walker.choose_exit(town, pose, course) catch _ { return none }
 }
 
 pub data Start { line: Text, pose: Pose }

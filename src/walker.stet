@@ -211,6 +211,17 @@ pub fn choose_exit(town: City, pose: Pose, course: Course) -> Step {
   }
 }
 
+// The same, but none if the course is refused.
+pub fn exit_for(town: City, pose: Pose, course: Course) -> Step? {
+  choose_exit(town, pose, course) catch _ { return none }
+}
+
+// Returns the exits of any street that are straight ahead of the walker.
+pub fn exits_ahead(town: City, pose: Pose) -> List<Step> {
+  (some(corner), some(heading)) = (pose.corner(), pose.heading()) else return []
+  town.corners[corner].exits.filter(exit => side_of(heading, exit.leaving) == :ahead)
+}
+
 fn exit_to_side(exits: [Step], heading: Vector?, side: Side, street: StreetId) -> Step {
   claim every exit: Step {
     (heading is some(facing) and meaning.is_only_way_on(exits, street, facing, side, exit))
