@@ -95,10 +95,7 @@ pub fn App.missed_blocks(self) -> List<BlockId> {
   blocks.filter(block => @status(block) == :missed)
 }
 
-pub fn App.pose(self) -> Pose {
-  legs = @legs_to_caret()
-  walk.pose_after(legs, legs.size)
-}
+pub fn App.pose(self) -> Pose { walk.pose_after(@legs_to_caret()) }
 
 // Returns the current team's legs for the sentences that the caret is in or after.
 pub fn App.legs_to_caret(self) -> [Leg] {
@@ -148,7 +145,7 @@ pub fn App.move_by_rows(edit self, rows: Int, columns: Size) {
 
 // Moves to the next sentence at which a trace stops, going around to the first after the last.
 pub fn App.go_to_next_stop(edit self) {
-  stops = @teams.value.filter_map(team => team.stopping_sentence()?.end)
+  stops = @teams.value.filter_map(team => team.stop()?.sentence.end)
   if (stops.first_where(end => end > @caret()) else stops.first()) is some(end) { @move_caret(end) }
 }
 
@@ -192,15 +189,14 @@ pub fn App.finish_walk(edit self) {
 
   team = @current_team() else panic("having no team is an obstacle")
   wanted = @missed_blocks()
-  pose = walk.pose_after(team.walk.legs, team.walk.legs.size)
-  addition = Addition.of(@town.value, pose, wanted)
+  addition = Addition.of(@town.value, team.walk.end(), wanted)
   if addition.lines.size > 0 {
     (end, line_break) = team.last_line_end()
     before = copy @statuses
     @replace(end, end, line_break + addition.lines.join(line_break))
 
     // The route isn't proved, so the trace judges it. A panic takes back all that this key did.
-    if not (@current_team() is some(finished) and finished.walk.refusal is none) {
+    if not (@current_team() is some(finished) and finished.stop() is none) {
       panic("the new sentences stop the trace")
     }
 
@@ -224,7 +220,7 @@ fn only_fills(before: [Status], after: [Status], wanted: [BlockId]) -> Bool {
 
 fn App.obstacle(self) -> Obstacle? {
   team = @current_team() else return :no_team
-  if team.walk.refusal is not none { return :stopped }
+  if team.stop() is not none { return :stopped }
   if @current_area() is none and @town.value.areas.size > 0 { return :no_area }
   if @missed_blocks().is_empty() { :nothing_missed } else { none }
 }

@@ -135,7 +135,7 @@ fn pose_at(town: City, text: Str, offset: Size) -> Pose? {
   team = teams.last() else return Pose.nowhere
   count = team.sentences.count(sentence => sentence.start < offset)
   if count > team.walk.legs.size { return none }
-  walk.pose_after(team.walk.legs, count)
+  walk.pose_after(team.walk.legs[..count])
 }
 
 spec fn names(town: City, draft: Draft, street: StreetId, choice: Choice) -> Bool {

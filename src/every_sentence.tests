@@ -137,11 +137,11 @@ fn expect_the_rules(seed: Int, names: [Text]) {
   expect after.teams.value[1].walk == before.teams.value[1].walk
 
   (done, legs) = (before.teams.value[0].walk.legs, after.teams.value[0].walk.legs)
-  expect after.teams.value[0].walk.refusal is none and legs[..done.size] == done
+  expect after.teams.value[0].stop() is none and legs[..done.size] == done
 
   var left = Set.of(before.missed_blocks()), passed = Set<BlockId>()
   for at in done.size..legs.size {
-    pose = walk.pose_after(legs, at)
+    pose = walk.pose_after(legs[..at])
     if legs[at].pose is :started(..) { expect not world.can_count(pose, left, may_start: false) }
     world.expect_no_longer_sentence(pose, legs[at..])
     for step in legs[at].steps {
@@ -156,11 +156,11 @@ fn expect_the_rules(seed: Int, names: [Text]) {
     }
   }
 
-  expect not world.can_count(walk.pose_after(legs, legs.size), left, may_start: true)
+  expect not world.can_count(after.teams.value[0].walk.end(), left, may_start: true)
   expect Set.of(after.missed_blocks()) == left
 
   added = after.teams.value[0].sentences[done.size..].map(sentence => sentence.move)
-  world.expect_turns_to_be_named(walk.pose_after(done, done.size), added, legs[done.size..])
+  world.expect_turns_to_be_named(before.teams.value[0].walk.end(), added, legs[done.size..])
 }
 
 // Returns whether someone who goes straight on after this step is sure to be on another street.

@@ -2,14 +2,13 @@
 import ./city { City, Step, StreetId }
 import ./geometry { Compass, side_of }
 import ./plan { Team }
-import ./walk
 import ./walker { Course, Move, Pose, Refusal }
 
 // Returns none if every sentence was followed.
 pub fn why_stopped(town: City, team: Team) -> Text? {
-  refusal = try team.walk.refusal
-  pose = walk.pose_after(team.walk.legs, team.walk.legs.size)
-  sentence = try team.stopping_sentence()
+  stop = try team.stop()
+  sentence = stop.sentence
+  pose = team.walk.end()
 
   // What's wrong with the sentence itself comes before what's wrong with its remark.
   if sentence.remarks.size > 0 {
@@ -17,7 +16,7 @@ pub fn why_stopped(town: City, team: Team) -> Text? {
     _ = walker.follow(town, pose, bare) catch own { return why_refused(town, pose, bare, own) }
   }
 
-  why_refused(town, pose, sentence.move, refusal)
+  why_refused(town, pose, sentence.move, stop.refusal)
 }
 
 fn why_refused(town: City, pose: Pose, move: Move, refusal: Refusal) -> Text {

@@ -2,7 +2,6 @@ import random
 import ./coverage
 import ./fixtures { all_blocks, grid_map, town_of, trident }
 import ./plan
-import ./walk
 
 // Finishes a lone team's walk, and expects the trace to bear out the addition's figures.
 fn finished(town: City, text: Str) -> Addition {
@@ -10,12 +9,12 @@ fn finished(town: City, text: Str) -> Addition {
   statuses = coverage.statuses(town.blocks.size, before)
   missed = all_blocks(town).filter(block => statuses[Int(block)] is :missed)
   done = before[0].walk.legs
-  addition = Addition.of(town, walk.pose_after(done, done.size), missed)
+  addition = Addition.of(town, before[0].walk.end(), missed)
 
   after = plan.teams_of(town, "{text}\n{addition.lines.join("\n")}")
   legs = after[0].walk.legs[done.size..]
   counted = legs.filter(leg => leg.purpose is :counting).flat_map(leg => leg.steps)
-  expect legs.size == addition.lines.size and after[0].walk.refusal is none
+  expect legs.size == addition.lines.size and after[0].stop() is none
   expect counted.size == addition.block_count
   expect walker.length_of(town, counted) == addition.counting_length
   expect legs.sum(leg => walker.length_of(town, leg.steps))

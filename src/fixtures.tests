@@ -104,5 +104,5 @@ pub fn totals(text: Str) -> List<Int> {
 pub fn stop(text: Str) -> (Int, Text)? {
   town = riverside()
   team = plan.teams_of(town, started + text)[0]
-  (team.walk.legs.size + 1, try explain.why_stopped(town, team))
+  ((try team.stop()).number, try explain.why_stopped(town, team))
 }

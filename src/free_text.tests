@@ -83,7 +83,7 @@ test "a note's direction is noticed even if it can't be walked, or could mean tw
     ("Turn left on Road. and look under the bridge.", false),
     ("If it's shut, turn around.", false),
   )
-  expect (teams_of(town, "Note: {note}")[0].walk.refusal is not none) == is_stopped
+  expect (teams_of(town, "Note: {note}")[0].stop() is not none) == is_stopped
 }
 
 test "a heading's name ends at the period before its first direction" {
@@ -95,7 +95,7 @@ test "a heading's name ends at the period before its first direction" {
     ("Team Turn Around.", "Turn Around", ""),
   )
   team = teams_of(riverside(), "{heading}\n")[0]
-  expect team.name == name and (team.stopping_sentence()?.text else "") == stray
+  expect team.name == name and (team.stop()?.sentence.text else "") == stray
 }
 
 test "a whole direction in a remark stops the trace at the remark's sentence" {
@@ -183,8 +183,8 @@ test "a note or a heading stops the trace just when it has a direction" (seed: I
     var lines = "Note:{text}\nTeam {name}{text}"
     if rng.chance(0.3) { lines = lines.lower_ascii() }
     [noted, headed] = teams_of(town, lines) else panic("there are two teams")
-    expect (noted.walk.refusal is none) == (before is none)
-    expect (headed.walk.refusal is none) == (before is none)
+    expect (noted.stop() is none) == (before is none)
+    expect (headed.stop() is none) == (before is none)
     expect headed.name.equals_no_case_ascii("{name}{before else text}".trim_suffix("."))
   }
 }

@@ -49,8 +49,10 @@ test "a period in a name doesn't end the sentence just because the map leaves it
     ),
     ("Start at Main St. and First facing east. Continue to St. Mary.", "counting"),
   )
-  traced = plan.teams_of(town, text)[0].walk
-  expect traced.refusal is none and traced.legs.size == 2 and traced.legs[1].purpose.name == purpose
+  team = plan.teams_of(town, text)[0]
+  expect team.stop() is none
+    and team.walk.legs.size == 2
+    and team.walk.legs[1].purpose.name == purpose
 }
 
 test "words that could be one sentence or two stop the trace" {
@@ -61,7 +63,7 @@ test "words that could be one sentence or two stop the trace" {
     street Oak: -100,0 -100,40
     """)
   start = "Start at First and Canal St. facing north."
-  expect plan.teams_of(town, "{start} Turn left on Canal St. Walk to Oak.")[0].walk.refusal
+  expect plan.teams_of(town, "{start} Turn left on Canal St. Walk to Oak.")[0].stop()?.refusal
     is some(:unreadable(_))
 
   // Each meaning can still be said.

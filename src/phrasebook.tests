@@ -4,7 +4,7 @@ import ./walker { Leg }
 
 fn legs_of(town: City, text: Str) -> List<Leg> {
   teams = plan.teams_of(town, text)
-  expect teams[0].walk.refusal is none
+  expect teams[0].stop() is none
   teams[0].walk.legs
 }
 

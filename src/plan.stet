@@ -6,7 +6,7 @@ import ./grammar
 import ./periods
 import ./remark { Remark }
 import ./walk { Walk }
-import ./walker { Move }
+import ./walker { Move, Refusal }
 import ./words
 
 // Here and in Team, `start` and `end` are byte offsets in the whole text. A remark's are in `text`.
@@ -29,8 +29,16 @@ pub fn Team.title(self) -> Text {
   if @name.is_empty() { "Unnamed team" } else { "Team {@name}" }
 }
 
-// Returns the sentence at which the trace stops, if it does.
-pub fn Team.stopping_sentence(self) -> read Sentence? { @sentences.get(@walk.legs.size) }
+// The sentence at which a trace stops. `number` counts from 1, as the screen and the pages do.
+pub data Stop { sentence: read Sentence, number: Int, refusal: read Refusal }
+
+// Returns none if every sentence was followed.
+pub fn Team.stop(self) -> Stop? {
+  claim (result is none) == (@walk.refusal is none)
+
+  followed = @walk.legs.size
+  Stop { refusal: try @walk.refusal, sentence: @sentences[followed], number: followed + 1 }
+}
 
 // Returns where the team's last line that isn't blank ends, and the line break to use after it.
 pub fn Team.last_line_end(self) -> (Size, Str) {

@@ -22,16 +22,15 @@ test "an impossible turn stops that team's trace, and no other's" {
     Turn left on Alder and continue to Fifth.
     """)
   expect teams.map(team => team.walk.legs.map(leg => leg.steps.size)) == [[0], [0, 4]]
-  expect teams[0].stopping_sentence()?.text == "Turn left on Alder and continue to Fifth."
-  expect teams[1].stopping_sentence() is none
+  expect teams[0].stop()?.sentence.text == "Turn left on Alder and continue to Fifth."
+  expect teams[1].stop() is none
 }
 
 fn ending(text: Str) -> Text { ending_in(oddville(), text) }
 
 fn ending_in(town: City, text: Str) -> Text {
   team = teams_of(town, text)[0]
-  explain.why_stopped(town, team)
-    else explain.place(town, walk.pose_after(team.walk.legs, team.walk.legs.size))
+  explain.why_stopped(town, team) else explain.place(town, team.walk.end())
 }
 
 test "a turn and its walk may be separate sentences" {
@@ -65,9 +64,9 @@ test "an earlier result doesn't change how a text is read" {
 // Returns how far the last sentence walks and why, or none if the trace stops.
 fn last_leg(text: Str) -> (Int, walker.Purpose)? {
   town = parkway()
-  traced = teams_of(town, text)[0].walk
-  if traced.refusal is not none { return none }
-  leg = try traced.legs.last()
+  team = teams_of(town, text)[0]
+  if team.stop() is not none { return none }
+  leg = try team.walk.legs.last()
   (walker.length_of(town, leg.steps), leg.purpose)
 }
 

@@ -146,10 +146,9 @@ fn directions(town: City, team: Team) -> Text {
   )
 
   var page = "{team.title()}\n\n{sentence_entries(town, team).join("")}"
-  if team.stopping_sentence() is some(sentence)
-      and explain.why_stopped(town, team) is some(reason) {
-    page += "\nTHESE DIRECTIONS ARE INCOMPLETE. They stop at sentence {team.walk.legs.size + 1} of {team.sentences.size}:\n"
-    page += "  {sentence.text}\n  {reason}\n"
+  if team.stop() is some(stop) and explain.why_stopped(town, team) is some(reason) {
+    page += "\nTHESE DIRECTIONS ARE INCOMPLETE. They stop at sentence {stop.number} of {team.sentences.size}:\n"
+    page += "  {stop.sentence.text}\n  {reason}\n"
   }
 
   counting = town.distance_text(total(town, team.walk.legs, :counting))
@@ -210,8 +209,8 @@ fn summary_page(teams: [Team], blocks: [BlockRow]) -> Text {
 
   var page = "All teams: {blocks.size.with_noun("block", "blocks")}\n"
   for team in teams {
-    if team.walk.refusal is none { continue }
-    page += "{team.title()} stops at sentence {team.walk.legs.size + 1}, and counts nothing from there on.\n"
+    stop = team.stop() else continue
+    page += "{team.title()} stops at sentence {stop.number}, and counts nothing from there on.\n"
   }
 
   page + section(:missed, blocks) + section(:twice, blocks) + section(:once, blocks)

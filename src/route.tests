@@ -1,12 +1,10 @@
 import ./fixtures { all_blocks, town_of, trident }
 import ./plan
-import ./walk
 
 fn route_after(town: City, text: Str) -> Route {
   teams = plan.teams_of(town, text)
-  legs = teams[0].walk.legs
   var book = Phrasebook.new(town)
-  Route.find(town, edit book, walk.pose_after(legs, legs.size), all_blocks(town))
+  Route.find(town, edit book, teams[0].walk.end(), all_blocks(town))
 }
 
 // Returns how many blocks are counted before any new start, and then after each.

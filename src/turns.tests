@@ -3,7 +3,6 @@ import ./city { BlockId }
 import ./finish { Addition }
 import ./fixtures { town_of }
 import ./plan
-import ./walk
 
 // Alder turns toward `point` where the other street goes straight on. The wanted blocks are
 // numbered in the map's order, from 0.
@@ -14,9 +13,9 @@ fn lines_at_bend(point: Str, other: Str, typed: Str, wanted: [Int]) -> Text {
     street Oak: 0,0 0,-100
     street {other}: 100,0 200,0
     """)
-  legs = plan.teams_of(town, "Start at Alder and Oak facing east. {typed}")[0].walk.legs
+  team = plan.teams_of(town, "Start at Alder and Oak facing east. {typed}")[0]
   blocks = wanted.map(at => BlockId.at(town.blocks, at))
-  Addition.of(town, walk.pose_after(legs, legs.size), blocks).lines.join(" ")
+  Addition.of(town, team.walk.end(), blocks).lines.join(" ")
 }
 
 test "a turn that could be missed is named, however sharp, and whoever walked up to it" {

@@ -69,7 +69,7 @@ fn editor_screen(edit state: App) {
 fn totals_line(state: App) {
   var runs = Status.all.map(status => total_run(state, status))
   stopped = state.teams.value.count(
-    team => team.stopping_sentence() is some(sentence) and not state.is_being_typed(sentence)
+    team => team.stop() is some(stop) and not state.is_being_typed(stop.sentence)
   )
   for purpose in Purpose.all {
     (pen, style) = map_view.walk_look(purpose, :once)
@@ -186,17 +186,16 @@ fn status_message(state: App) -> (Text, Style) {
   town = state.town.value
   team = state.current_team() else return ("Begin with a line such as \"Team North\".", Style {})
   position = "{team.title()} is {explain.place(town, state.pose())}."
-  sentence = team.stopping_sentence() else return (position, Style {})
-  if state.is_being_typed(sentence) { return (position, Style {}) }
+  stop = team.stop() else return (position, Style {})
+  if state.is_being_typed(stop.sentence) { return (position, Style {}) }
 
-  number = team.walk.legs.size + 1
-  if state.caret() <= sentence.start {
+  if state.caret() <= stop.sentence.start {
     return (
-      "{position} It stops further on, at sentence {number} (Ctrl-G).",
+      "{position} It stops further on, at sentence {stop.number} (Ctrl-G).",
       Style { color: :yellow },
     )
   }
 
   reason = explain.why_stopped(town, team) else panic("a trace only stops for a reason")
-  ("{team.title()} stops at sentence {number}. {reason}", alarm)
+  ("{team.title()} stops at sentence {stop.number}. {reason}", alarm)
 }
