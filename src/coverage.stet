@@ -38,14 +38,6 @@ spec fn is_counted_by_someone(teams: [Team], block: Int) -> Bool {
 // Returns each block's status, in the order of the map's blocks.
 pub fn statuses(block_count: Size, teams: [Team]) -> List<Status> {
   claim result.size == block_count
-  claim every block, status in result {
-    match status {
-      :missed => times_counted(teams, block) == 0
-      :once => times_counted(teams, block) == 1
-      :twice => times_counted(teams, block) >= 2
-    }
-  }
-
   claim every block, status in result { status == tally(teams, block) }
 
   // The harm: a block is shown as covered, and nobody is sent to count the people on it.

@@ -239,6 +239,38 @@ pub spec fn has_no_jump(town: City, pose: Pose, steps: [Step]) -> Bool {
   }
 }
 
+proof fn leads_on_from_here(town: City, step: Step, next: Step) {
+  require leads_to(town, step, next)
+
+  claim step.to == next.from and city.is_along_block(town.blocks, next)
+}
+
+// Every course leaves the walker's own corner, along a real block.
+pub proof fn sets_off_from_here(town: City, pose: Pose, course: Course, exit: Step) {
+  require sets_off(town, pose, course, exit)
+
+  claim if is_on_map(town, pose) {
+    pose.corner() == exit.from and city.is_along_block(town.blocks, exit)
+  }
+
+  match pose {
+    :arrived(step) if leads_to(town, step, exit) => leads_on_from_here(town, step, exit)
+    :turned(step) if leads_to(town, step.reversed(), exit) =>
+      leads_on_from_here(town, step.reversed(), exit)
+    else => {}
+  }
+}
+
+pub proof fn route_has_no_jump(town: City, first: Step, steps: [Step]) {
+  require is_route(town, first, steps)
+
+  claim every i in 1..steps.size {
+    steps[i - 1].to == steps[i].from and city.is_along_block(town.blocks, steps[i])
+  } by {
+    leads_on_from_here(town, steps[i - 1], steps[i])
+  }
+}
+
 pub spec fn distance(town: City, steps: [Step]) -> Int {
   steps.sum(step => town.blocks.get(Int(step.block))?.length else 0)
 }

@@ -71,16 +71,6 @@ pub type Refusal =
   | no_clear_way
   | out_of_reach(StreetId, Goal)
 
-spec fn is_unbroken(town: City, steps: [Step]) -> Bool {
-  every index in 1..steps.size { can_follow(town, steps[index - 1], steps[index]) }
-}
-
-spec fn can_follow(town: City, step: Step, next: Step) -> Bool {
-  next.street == step.street
-    and town.corners.get(Int(step.to)) is some(corner)
-    and corner.exits.has(next)
-}
-
 pub fn follow(town: City, pose: Pose, move: Move) -> Leg {
   // Only a sentence that says to walk takes any steps, and it does so for the purpose that it
   // gives.
@@ -88,17 +78,16 @@ pub fn follow(town: City, pose: Pose, move: Move) -> Leg {
     if move is :walk(_, _, purpose) { result.purpose == purpose } else { result.steps.is_empty() }
   }
 
-  // A walk sets off on its course, keeps to one street with no gap, and leaves the walker at the
-  // end of its last block, facing the way that they came in.
-  claim if succeeds and move is :walk(course, _, _) {
+  // A walk leaves the walker at the end of its last block, facing the way that they came in. The
+  // next claim doesn't cover this, since meaning.stet takes a pose's corner and heading on trust.
+  claim if succeeds and move is :walk(..) {
     result.steps.size > 0
-      and result.steps[0] == choose_exit(town, pose, course)
-      and is_unbroken(town, result.steps)
       and result.pose.corner() == result.steps[result.steps.size - 1].to
       and result.pose.heading() == result.steps[result.steps.size - 1].arriving
   }
 
-  // It stops at the first corner that's its goal, and is refused only if no route leads there.
+  // It sets off on its course, keeps to its street, and stops at the first corner that's its goal.
+  // It's refused only if no route leads there.
   claim if move is :walk(course, goal, _) {
     if succeeds {
       meaning.sets_off(town, pose, course, result.steps[0])
@@ -147,9 +136,16 @@ pub fn follow(town: City, pose: Pose, move: Move) -> Leg {
     :start(first, second, facing) => Leg {
       pose: :started(find_corner(town, first, second), facing),
     }
-    :face(course) => Leg { pose: :turned(choose_exit(town, pose, course)) }
+    :face(course) => {
+      exit = choose_exit(town, pose, course)
+      proof meaning.sets_off_from_here(town, pose, course, exit)
+      Leg { pose: :turned(exit) }
+    }
     :walk(course, goal, purpose) => {
-      steps = steps_to(town, choose_exit(town, pose, course), goal)
+      exit = choose_exit(town, pose, course)
+      steps = steps_to(town, exit, goal)
+      proof meaning.sets_off_from_here(town, pose, course, exit)
+      proof meaning.route_has_no_jump(town, exit, steps)
       Leg { steps, purpose, pose: :arrived(steps[steps.size - 1]) }
     }
   }
@@ -173,29 +169,11 @@ fn find_corner(town: City, first: StreetId, second: StreetId) -> CornerId {
   }
 }
 
-spec fn is_turn(exit: Step, heading: Vector, side: Side, street: StreetId) -> Bool {
-  exit.street == street and side_of(heading, exit.leaving) == side
-}
-
 // Returns the first step on this course.
 pub fn choose_exit(town: City, pose: Pose, course: Course) -> Step {
   // Every course takes the way that it means, and is refused only if it means none.
   claim every exit: Step {
     meaning.sets_off(town, pose, course, exit) == (succeeds and result == exit)
-  }
-
-  // A turn works just when the street leaves this corner in one way on that side of the walker, and
-  // then that's the way it takes.
-  claim if course is :turn(side, street) {
-    if pose.corner() is some(here) and pose.heading() is some(heading) {
-      succeeds
-          == (town.corners[here].exits.count(exit => is_turn(exit, heading, side, street)) == 1)
-        and if succeeds {
-          town.corners[here].exits.has(result) and is_turn(result, heading, side, street)
-        }
-    } else {
-      fails
-    }
   }
 
   corner = pose.corner() else fail Refusal.not_started
@@ -320,7 +298,6 @@ fn only_exit(exits: [Step], heading: Vector, side: Side) -> Step? {
 
 // A street is followed wherever it bends. Where it forks, it's only followed straight ahead.
 fn step_after(town: City, step: Step) -> Step? {
-  claim if result is some(next) { can_follow(town, step, next) }
   claim every next: Step { meaning.leads_to(town, step, next) == (result == next) }
 
   ways = town.exits_on(step.to, step.street).filter(exit => exit != step.reversed())
@@ -329,7 +306,6 @@ fn step_after(town: City, step: Step) -> Step? {
 
 // Returns the steps along a street, until it ends, forks or comes back to a block that it has had.
 pub fn route_from(town: City, first: Step) -> List<Step> {
-  claim result.size > 0 and result[0] == first and is_unbroken(town, result)
   claim meaning.is_whole_route(town, first, result)
 
   var route: List<Step> = [first], seen = Set.of([first.block]), latest = first
@@ -360,10 +336,7 @@ pub fn goals_after(town: City, step: Step) -> List<Goal> {
 }
 
 fn steps_to(town: City, first: Step, goal: Goal) -> List<Step> {
-  claim if succeeds {
-    meaning.is_route_to(town, first, goal, result) and is_unbroken(town, result)
-  }
-
+  claim if succeeds { meaning.is_route_to(town, first, goal, result) }
   claim if fails {
     every steps: List<Step> { not meaning.is_route_to(town, first, goal, steps) }
   }
