@@ -144,7 +144,11 @@ pub fn follow(town: City, pose: Pose, move: Move) -> Leg {
     :walk(course, goal, purpose) => {
       exit = choose_exit(town, pose, course)
       steps = steps_to(town, exit, goal)
+
+      // The first step leaves the walker's corner.
       proof meaning.sets_off_from_here(town, pose, course, exit)
+
+      // Each of the others leaves the end of the one before.
       proof meaning.route_has_no_jump(town, exit, steps)
       Leg { steps, purpose, pose: :arrived(steps[steps.size - 1]) }
     }
