@@ -114,13 +114,13 @@ F4 writes nothing, and says why, if the caret is in no team, if the team's trace
 ## What's proved, and what's only tested
 Cutting the map into blocks and reading the text as sentences are only tested. Reading includes finding remarks, mentions of passing through and directions in the wrong place. From there on, these things are proved:
 
-- **The walk.** Blocks join their corners as they're drawn. Left and right are the walker's own. Each sentence takes the way that it names and stops at the first corner that it asks for, and is refused only if no single way fits or leads there. Apart from a "Start at", a walker never jumps. The exact rules are in src/meaning.stet.
+- **The walk.** Blocks join their corners as they're drawn. Left and right are the walker's own. A sentence that can be read takes the way that it names and stops at the first corner that it asks for. It's refused only if no single way fits or leads there. Apart from a "Start at", a walker never jumps. The exact rules are in src/meaning.stet.
 - **The trace.** It follows a team's sentences in order, and ends at the first that can't be followed or is found to have two meanings.
 - **Remarks.** A remark never sends the walker another way. A direction that's noticed in one stops the trace, and a noticed mention of passing through never leaves its stretch counted.
 - **The tally.** A block is missed if no team counts it, once if it's counted one time in all, and otherwise twice. Passing through adds nothing. The screen's totals and the lists of blocks agree with the tally.
-- **Distances.** Those printed beside the sentences, and a team's two totals, are the sums of their blocks' lengths.
+- **Distances.** On the printed pages, the distances beside the sentences and a team's two totals are the sums of their blocks' lengths.
 - **Completion.** Given where the walker is and what the sentence says so far, the streets offered are just those that can be reached and that fit the letters typed.
-- **Saving.** A save succeeds only if it has written the file or found it as it was left. Otherwise the editor has a warning to show.
+- **Saving.** A save succeeds only if it has written the file or found it as it was left. If a change couldn't be saved, the editor has a warning to show.
 
 F4's route isn't proved, but it's checked at every press, and it's proved that the check can't be skipped. The team's trace mustn't stop, and a block may change only from missed to counted once, and only if F4 was to count it. If the check failed, the editor would go back to how it was.
 
